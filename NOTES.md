@@ -1,0 +1,15 @@
+# Notes
+
+## Open questions about the spec
+- **What is a part?** Here it's one of 16 numbered channels, as in MIDI, and any player may play on any part. The spec could also mean named roles, such as "melody" and "bass". The hub finds those by pitch instead.
+- **Which wins when keeping the melody would silence somebody else's note?** The other player's note does, since the spec says "never" of that and "where it can" of the melody. So only a new note, or an arpeggio's next step, takes a voice from a pitch that's still held.
+- **What about a box whose range is under an octave?** A note that no octave brings into range is left out, because a wrong note is worse than a missing one.
+- **Who may join?** The spec names no accounts, so anyone who can reach the port may play or listen, and one hub is one jam.
+
+## Rules that must always hold
+1. My box never has more sounding notes than it has voices.
+2. Every note that starts on my box is eventually released, even if its player disconnects.
+3. Another player's release never silences a pitch that I'm holding.
+4. My box only plays notes that somebody holds on its parts, in its range, and at most moved by whole octaves.
+5. When my box runs short of voices, it keeps the melody and then the bass.
+6. A slow or broken client doesn't hold up anybody else's music.
