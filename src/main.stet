@@ -1,0 +1,30 @@
+// jamhub --listen HOST:PORT
+//
+// Copies live notes from keyboards to sound boxes that have very few voices.
+
+import cli
+import net
+import tasks
+import server/listener
+import ./hub { SharedHub }
+import ./talk
+
+data Options is cli.Cli {
+  listen: net.Address,  // where keyboards and boxes connect
+}
+
+// The exit code is 2 for a bad option, and 1 for any other failure.
+fn main() {
+  Options { listen: address } = cli.read<Options>("jamhub")
+  with SharedHub = hub.new() {
+    has_listened = listener.serve(
+      address.host,
+      address.port,
+      talk.options,
+      port => Console.line("listening on {address.line_with_port(port)}"),
+      connection => talk.handle_connection(edit connection),
+      talk.send_goodbye,
+    )
+    if not has_listened { tasks.quit(1) }
+  }
+}

@@ -1,0 +1,74 @@
+// These tests run the real main on a simulated network and clock. Their frames are written out
+// here, apart from the server's own encoder.
+import tasks
+import server/scenarios { checkpoint, close, send_sigterm, wait, write_bytes }
+
+with scenarios
+
+const heartbeat: List<u8> = [0]
+const keyboard: List<u8> = [1, 'K']
+const welcome: List<u8> = [1, 'W']
+const bad_frame: List<u8> = [2, 'X', 1]
+const full: List<u8> = [2, 'X', 2]
+const silent: List<u8> = [2, 'X', 3]
+const shutdown: List<u8> = [2, 'X', 4]
+
+fn with_server(scenario: fn()) {
+  scenarios.run(main, settings: ["--listen", "127.0.0.1:8090"], scenario)
+}
+
+// Sends bytes on the named connection, which stays open, and returns what arrives soon after.
+fn send(connection: Str, bytes: [u8]) -> List<u8> { write_bytes(connection, bytes, 20ms).bytes() }
+
+fn receive(connection: Str) -> List<u8> { send(connection, []) }
+
+test "a keyboard is welcomed, even if its frame arrives in pieces" {
+  with_server(() => {
+    expect send("ann", [1]).is_empty()
+    expect send("ann", ['K']) == welcome
+  })
+}
+
+test "a bad first frame ends the connection" {
+  with_server(() => {
+    reply = write_bytes("ann", each("\0", "\x01?", "\x02K!", "hello\n"), 1s)
+    expect reply.bytes() == bad_frame
+    expect reply.is_closed()
+  })
+}
+
+test "heartbeats keep a keyboard connected, and five seconds of silence end it" {
+  with_server(() => {
+    expect send("ann", keyboard) == welcome
+    for _ in 0..3 {
+      wait(4s)
+      expect send("ann", heartbeat).is_empty()
+    }
+
+    wait(5s)
+    expect receive("ann") == silent
+  })
+}
+
+test "of keyboards that join at once, only 32 get a seat, and one that leaves frees its seat" {
+  with_server(() => {
+    replies = tasks.map_index(34, i => send("player-{i}", keyboard))
+    expect replies.count(reply => reply == welcome) == 32
+    expect replies.count(reply => reply == full) == 2
+
+    close("player-{replies.find(welcome) else panic("nobody was welcomed")}")
+    wait(100ms)
+    expect send("late", keyboard) == welcome
+  })
+}
+
+test "a shutdown says goodbye, and doesn't wait for an idle keyboard" {
+  with_server(() => {
+    expect send("ann", keyboard) == welcome
+    since = checkpoint()
+    send_sigterm()
+    expect since.exit_codes() == [0]
+    expect checkpoint().at - since.at < 1000
+    expect receive("ann") == shutdown
+  })
+}
