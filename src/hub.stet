@@ -1,11 +1,12 @@
 // The state that all connections share.
 import shared_state { SharedState }
+import ./jam { Gesture, Jam }
 
 const max_keyboards = 32
 
 pub shared port SharedHub = SharedState<Hub>
 
-pub type Hub { players: Set<Int> = Set(), next_player: Int = 0 }
+pub type Hub { jam: Jam = Jam(), players: Set<Int> = Set(), next_player: Int = 0 }
 
 pub fn new() -> SharedState<Hub> { shared_state.new(Hub {}) }
 
@@ -18,4 +19,9 @@ pub fn Hub.join(edit self) -> Int? {
   player
 }
 
-pub fn Hub.leave(edit self, player: Int) { @players.swap_remove(player) }
+pub fn Hub.play(edit self, player: Int, gesture: Gesture) { @jam.play(player, gesture) }
+
+pub fn Hub.leave(edit self, player: Int) {
+  @players.swap_remove(player)
+  @jam.leave(player)
+}

@@ -12,6 +12,13 @@ const bad_frame: List<u8> = [2, 'X', 1]
 const full: List<u8> = [2, 'X', 2]
 const silent: List<u8> = [2, 'X', 3]
 const shutdown: List<u8> = [2, 'X', 4]
+const too_many_notes: List<u8> = [2, 'X', 5]
+
+fn press(pitch: u8, part: u8 = 0, velocity: u8 = 100) -> List<u8> {
+  [4, 'N', part, pitch, velocity]
+}
+
+fn lift(pitch: u8, part: u8 = 0) -> List<u8> { [3, 'R', part, pitch] }
 
 fn with_server(scenario: fn()) {
   scenarios.run(main, settings: ["--listen", "127.0.0.1:8090"], scenario)
@@ -34,6 +41,22 @@ test "a bad first frame ends the connection" {
     reply = write_bytes("ann", each("\0", "\x01?", "\x02K!", "hello\n"), 1s)
     expect reply.bytes() == bad_frame
     expect reply.is_closed()
+  })
+}
+
+test "a number that's out of range, or a second hello, ends a keyboard's connection" {
+  with_server(() => {
+    expect send("ann", keyboard + press(127, 15, 127) + lift(127, 15)) == welcome
+    bad = each(press(128), press(60, 16), press(60, 0, 128), lift(128), lift(60, 16), keyboard)
+    expect send("ann", bad) == bad_frame
+  })
+}
+
+test "a keyboard that holds too many notes is told so" {
+  with_server(() => {
+    every_key = List.filled_by(256, i => press(u8(i % 128), u8(i / 128))).join([])
+    expect send("ann", keyboard + every_key) == welcome
+    expect send("ann", press(60, part: 2)) == too_many_notes
   })
 }
 

@@ -4,6 +4,7 @@ import shared_state
 import tasks
 import server/listener { Connection }
 import ./hub { SharedHub }
+import ./jam { Gesture, TooManyNotes }
 import ./wire { Goodbye, Request }
 
 // A keyboard that loses power or Wi-Fi never closes its connection, so silence has to end it.
@@ -43,13 +44,20 @@ fn leave(player: Int) {
   shared_state.change(SharedHub, (state, _) => state.leave(player))
 }
 
+fn Seat.play(self, gesture: Gesture) {
+  shared_state.change(SharedHub, (state, _) => state.play(@player, gesture)) catch TooManyNotes(_) {
+    fail Goodbye.too_many_notes
+  }
+}
+
 fn serve_keyboard(edit connection: Connection) {
   player = shared_state.change(SharedHub, (state, _) => state.join()) else fail Goodbye.full
-  _seat = Seat { player }
+  seat = Seat { player }
   connection.send(wire.welcome)
   loop {
     match read_request(edit connection) {
       :heartbeat => {}
+      :play(gesture) => seat.play(gesture)
       :keyboard => fail Goodbye.bad_frame
     }
   }

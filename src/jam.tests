@@ -1,0 +1,40 @@
+const ann = 1
+const bob = 2
+
+fn Jam.held(self) -> List<(Int, Pitch)> { @notes.map(note => (note.player, note.pitch)) }
+
+test "a release ends only that player's note, on that part" {
+  var jam = Jam()
+  jam.play(ann, :start(0, 60, 100))
+  jam.play(bob, :start(0, 60, 100))
+  jam.play(ann, :release(1, 60))
+  expect jam.held() == [(ann, 60), (bob, 60)]
+  jam.play(ann, :release(0, 60))
+  jam.play(ann, :release(0, 60))
+  expect jam.held() == [(bob, 60)]
+}
+
+test "a key that's struck twice becomes the newest note, and needs one release" {
+  var jam = Jam()
+  for pitch in [Pitch(60), 64, 60] { jam.play(ann, :start(0, pitch, 100)) }
+  expect jam.held() == [(ann, 64), (ann, 60)]
+  jam.play(ann, :release(0, 60))
+  expect jam.held() == [(ann, 64)]
+}
+
+test "a player who leaves takes only their own notes" {
+  var jam = Jam()
+  jam.play(ann, :start(0, 60, 100))
+  jam.play(ann, :start(3, 62, 100))
+  jam.play(bob, :start(0, 60, 100))
+  jam.leave(ann)
+  expect jam.held() == [(bob, 60)]
+}
+
+test "each player may hold 256 notes" {
+  var jam = Jam()
+  for i in 0..256 { jam.play(ann, :start(Part(i / 128), Pitch(i % 128), 100)) }
+  jam.play(ann, :start(0, 60, 100))
+  jam.play(bob, :start(2, 60, 100))
+  expect jam.play(ann, :start(2, 60, 100)) fails TooManyNotes {}
+}

@@ -1,0 +1,5 @@
+// The numbers that describe a note. They have the same ranges as in MIDI.
+
+pub type Part = u8 where it <= 15
+pub type Pitch = u8 where it <= 127  // in semitones, with middle C at 60
+pub type Velocity = u8 where 1 <= it <= 127
