@@ -1,0 +1,34 @@
+// What a box asks for, and so which notes it can play.
+import ./music { Part, Pitch }
+import ./voices { VoiceCount }
+
+const octave = 12
+
+pub data PitchRange { low: Pitch, high: Pitch } where low <= high
+
+// Moves a pitch into the range by as few octaves as it takes. Returns none if no octave of it fits,
+// which can only happen in a range of fewer than 12 pitches.
+pub fn PitchRange.fold(self, pitch: Pitch) -> Pitch? {
+  low = Int(@low)
+  high = Int(@high)
+  folded: Int = if pitch < low {
+    low + (pitch - low).floor_mod(octave)
+  } else if pitch > high {
+    high - (high - pitch).floor_mod(octave)
+  } else {
+    pitch
+  }
+
+  if low <= folded <= high { Pitch(folded) } else { none }
+}
+
+pub data Subscription {
+  parts: u16,  // Bit n is set if the box plays part n.
+  range: PitchRange,
+  voices: VoiceCount,
+}
+
+// Returns the pitch at which the box plays a note, or none if it doesn't play it.
+pub fn Subscription.place(self, part: Part, pitch: Pitch) -> Pitch? {
+  if ((@parts >> part) & 1) == 1 { @range.fold(pitch) } else { none }
+}
