@@ -8,7 +8,7 @@ pub type Gesture =
   | start(part: Part, pitch: Pitch, velocity: Velocity)
   | release(part: Part, pitch: Pitch)
 
-pub data Note { player: Int, part: Part, pitch: Pitch, velocity: Velocity }
+pub data Note { player: Int, part: Part, pitch: Pitch, velocity: Velocity, strike: Int }
 
 fn Note.is_key(self, player: Int, part: Part, pitch: Pitch) -> Bool {
   @player == player and @part == part and @pitch == pitch
@@ -17,7 +17,10 @@ fn Note.is_key(self, player: Int, part: Part, pitch: Pitch) -> Bool {
 pub data TooManyNotes {}
 
 // The notes that are held, oldest first. Players who hold the same pitch have a note each.
-pub type Jam { pub readonly notes: List<Note> = [] }
+pub type Jam {
+  pub readonly notes: List<Note> = [],
+  pub readonly last_strike: Int = 0,  // Strikes are numbered from 1, in the order they're played.
+}
 
 pub fn Jam.new() -> Jam { Jam {} }
 
@@ -33,7 +36,8 @@ fn Jam.start(edit self, player: Int, part: Part, pitch: Pitch, velocity: Velocit
   others = @notes.count(note => note.player == player and not note.is_key(player, part, pitch))
   if others >= max_notes_per_player { fail TooManyNotes {} }
   @notes.retain(note => not note.is_key(player, part, pitch))
-  @notes.push(Note { player, part, pitch, velocity })
+  @last_strike += 1
+  @notes.push(Note { player, part, pitch, velocity, strike: @last_strike })
 }
 
 pub fn Jam.leave(edit self, player: Int) { @notes.retain(note => note.player != player) }

@@ -16,11 +16,9 @@ pub fn Voices.count(self) -> Size { @pitches.size }
 
 pub fn Voices.is_sounding(self, pitch: Pitch) -> Bool { @pitches.has(pitch) }
 
-// Returns the commands that make the box sound just these tones. A pitch that's already sounding
-// stays on its voice. Releases come first, so the box is never over its count, even for an instant.
+// Releases each pitch that isn't among the tones, and gives the free voices to the tones in order.
+// A pitch that's already sounding stays on its voice. Returns the commands that tell the box so.
 pub fn Voices.sound(edit self, tones: [Tone]) -> List<Command> {
-  require tones.size <= @pitches.size
-
   var commands = List<Command>()
   for voice in 0..@pitches.size {
     if @pitches[voice] is some(pitch) and not tones.any(tone => tone.pitch == pitch) {
@@ -31,7 +29,7 @@ pub fn Voices.sound(edit self, tones: [Tone]) -> List<Command> {
 
   for tone in tones {
     if @is_sounding(tone.pitch) { continue }
-    voice = @pitches.find(none) else panic("there are more tones than voices")
+    voice = @pitches.find(none) else continue
     @pitches[voice] = tone.pitch
     commands.push(:start(u8(voice), tone.pitch, tone.velocity))
   }

@@ -18,3 +18,9 @@ test "the largest box can sound every pitch" {
   expect voices.sound(tones(List.filled_by(128, i => Pitch(i)))).size == 128
   expect voices.sound([]).size == 128
 }
+
+test "a tone that's sounding keeps its voice when there are too many" {
+  var voices = Voices(2)
+  _ = voices.sound(tones([60]))
+  expect voices.sound(tones([72, 48, 60])) == [:start(1, 72, 100)]
+}

@@ -1,0 +1,50 @@
+// Ranks the notes that a box could play, so that it knows which to keep when voices run short.
+import ./jam { Note }
+import ./music { Pitch, Tone }
+import ./subscription { Subscription }
+
+// Returns a tone for each pitch that the box could play: the melody, then the bass, then the rest
+// from newest to oldest. Notes that land on one pitch become one tone, as loud as the newest.
+// A tone is new if it was struck after `last_strike`.
+pub fn rank(notes: [Note], subscription: Subscription, last_strike: Int) -> List<Tone> {
+  var tones = List<Tone>(), is_listed = [false; 128]
+  for _, note in reverse notes {
+    if subscription.place(note.part, note.pitch) is some(pitch) and not is_listed[pitch] {
+      is_listed[pitch] = true
+      tones.push(Tone { pitch, velocity: note.velocity, is_new: note.strike > last_strike })
+    }
+  }
+
+  move_to_front(edit tones, bass(notes, subscription))
+  move_to_front(edit tones, melody(notes, subscription))
+  tones
+}
+
+// The melody and the bass go by the pitches that were played, since folding can swap their order.
+fn melody(notes: [Note], subscription: Subscription) -> Pitch? {
+  place_best(notes, subscription, note => note.pitch)
+}
+
+fn bass(notes: [Note], subscription: Subscription) -> Pitch? {
+  place_best(notes, subscription, note => -Int(note.pitch))
+}
+
+// Returns the box's pitch for the note with the highest score, of those that it can play.
+fn place_best(notes: [Note], subscription: Subscription, score: fn(Note) -> Int) -> Pitch? {
+  var best: Pitch? = none, best_score = 0
+  for note in notes {
+    if best is not none and score(note) <= best_score { continue }
+    if subscription.place(note.part, note.pitch) is some(pitch) {
+      best = pitch
+      best_score = score(note)
+    }
+  }
+
+  best
+}
+
+fn move_to_front(edit tones: List<Tone>, pitch: Pitch?) {
+  at = tones.find_where(tone => tone.pitch == pitch) else return
+  tone = tones.remove(at)
+  tones.insert(0, tone)
+}
