@@ -20,6 +20,14 @@ fn press(pitch: u8, part: u8 = 0, velocity: u8 = 100) -> List<u8> {
 
 fn lift(pitch: u8, part: u8 = 0) -> List<u8> { [3, 'R', part, pitch] }
 
+fn subscribe(voices: u8, parts: u16 = 0xffff, low: u8 = 0, high: u8 = 127) -> List<u8> {
+  [6, 'B', u8(parts >> 8), u8(parts & 0xff), low, high, voices]
+}
+
+fn on(voice: u8, pitch: u8, velocity: u8 = 100) -> List<u8> { [4, 'N', voice, pitch, velocity] }
+
+fn off(voice: u8, pitch: u8) -> List<u8> { [3, 'R', voice, pitch] }
+
 fn with_server(scenario: fn()) {
   scenarios.run(main, settings: ["--listen", "127.0.0.1:8090"], scenario)
 }
@@ -93,5 +101,66 @@ test "a shutdown says goodbye, and doesn't wait for an idle keyboard" {
     expect since.exit_codes() == [0]
     expect checkpoint().at - since.at < 1000
     expect receive("ann") == shutdown
+  })
+}
+
+test "each box gets its own parts, in its own range" {
+  with_server(() => {
+    expect send("lead", subscribe(2, parts: 0x0001, low: 60, high: 83)) == welcome
+    expect send("bass", subscribe(1, parts: 0x0200, low: 36, high: 47)) == welcome
+    expect send("ann", keyboard + press(50, velocity: 7) + press(55, part: 9)) == welcome
+    expect receive("lead") == on(0, 62, velocity: 7)
+    expect receive("bass") == on(0, 43)
+
+    _ = send("ann", lift(50) + press(55, part: 9, velocity: 0))
+    expect receive("lead") == off(0, 62)
+    expect receive("bass") == off(0, 43)
+  })
+}
+
+test "a box that joins late starts with the notes that are held" {
+  with_server(() => {
+    _ = send("ann", keyboard + press(60) + press(64) + press(67) + press(72) + lift(72))
+    expect send("box", subscribe(2)) == welcome + on(0, 67) + on(1, 60)
+  })
+}
+
+test "a burst of very short notes is played in full" {
+  with_server(() => {
+    _ = send("box", subscribe(1))
+    _ = send("ann", keyboard + List.filled(500, press(60) + lift(60)).join([]))
+    expect receive("box") == List.filled(500, on(0, 60) + off(0, 60)).join([])
+  })
+}
+
+test "a bad subscription is refused, and so is anything but a heartbeat after a good one" {
+  with_server(() => {
+    bad = each(subscribe(0), subscribe(1, low: 61, high: 60), subscribe(1, high: 128))
+    expect send("bad", bad) == bad_frame
+    expect send("box", subscribe(1) + heartbeat + heartbeat) == welcome
+    expect send("box", press(60)) == bad_frame
+  })
+}
+
+type Exit = closes | closes_mid_frame | goes_silent | stalls_mid_frame | sends_garbage
+
+test "a player's notes are released however they leave, and nobody else's are" {
+  with_server(() => {
+    _ = send("box", subscribe(3))
+    _ = send("ann", keyboard + press(60) + press(64))
+    _ = send("bob", keyboard + press(64) + press(67))
+    _ = receive("box")
+
+    exit = each(Exit.all)
+    if exit is :closes_mid_frame | :stalls_mid_frame { _ = send("ann", [4, 'N']) }
+    if exit is :sends_garbage { _ = send("ann", [200]) }
+    if exit is :closes | :closes_mid_frame { close("ann") }
+    if exit is :goes_silent | :stalls_mid_frame {
+      wait(3s)
+      _ = send("bob", heartbeat)
+      wait(2s)
+    }
+
+    expect receive("box") == off(0, 60)
   })
 }

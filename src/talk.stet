@@ -3,8 +3,10 @@ import net
 import shared_state
 import tasks
 import server/listener { Connection }
-import ./hub { SharedHub }
+import ./hub { SharedHub, Version }
 import ./jam { Gesture, TooManyNotes }
+import ./sound_box { SoundBox }
+import ./subscription { Subscription }
 import ./wire { Goodbye, Request }
 
 // A keyboard that loses power or Wi-Fi never closes its connection, so silence has to end it.
@@ -23,7 +25,8 @@ pub fn handle_connection(edit connection: Connection) {
   {
     match read_request(edit connection) {
       :keyboard => serve_keyboard(edit connection)
-      else => fail Goodbye.bad_frame
+      :box(subscription) => serve_box(edit connection, subscription)
+      :heartbeat | :play(_) => fail Goodbye.bad_frame
     }
   } catch Goodbye(reason) {
     connection.send(wire.goodbye(reason))
@@ -41,11 +44,14 @@ fn read_request(edit connection: Connection) -> Request {
 unique type Seat { player: Int } cleanup leave(player)
 
 fn leave(player: Int) {
-  shared_state.change(SharedHub, (state, _) => state.leave(player))
+  shared_state.change(SharedHub, (state, tx) => state.leave(edit tx, player))
 }
 
 fn Seat.play(self, gesture: Gesture) {
-  shared_state.change(SharedHub, (state, _) => state.play(@player, gesture)) catch TooManyNotes(_) {
+  shared_state.change(
+    SharedHub,
+    (state, tx) => state.play(edit tx, @player, gesture),
+  ) catch TooManyNotes(_) {
     fail Goodbye.too_many_notes
   }
 }
@@ -58,9 +64,38 @@ fn serve_keyboard(edit connection: Connection) {
     match read_request(edit connection) {
       :heartbeat => {}
       :play(gesture) => seat.play(gesture)
-      :keyboard => fail Goodbye.bad_frame
+      :keyboard | :box(_) => fail Goodbye.bad_frame
     }
+
+    // Let the boxes and the other players have a turn, however many frames are waiting.
+    _ = tasks.yield_now()
   }
+}
+
+fn serve_box(edit connection: Connection, subscription: Subscription) {
+  var box = SoundBox(subscription)
+  connection.send(wire.welcome)
+  var version = shared_state.read(SharedHub, state => state.latest)
+  loop {
+    connection.send(wire.commands(box.follow(version.jam.value)))
+    connection.mark_idle()
+    event = connection.wait_for_input_or(
+      hub.jam_changed,
+      forever,
+      () => version_after(version) is not none,
+    )
+    if event is :input { skip_heartbeats(edit connection) }
+    if version_after(version) is some(next) { version = next }
+  }
+}
+
+fn version_after(version: Version) -> Version? {
+  shared_state.read(SharedHub, state => state.version_after(version.number))
+}
+
+// A box may send nothing else, so its music never has to wait for the rest of a frame.
+fn skip_heartbeats(edit connection: Connection) {
+  if connection.read_some(4096).any(size => size != 0) { fail Goodbye.bad_frame }
 }
 
 // The listener calls this whenever a connection ends, unless handle_connection returned normally.

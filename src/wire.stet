@@ -2,11 +2,13 @@
 // a letter and its fields, or is empty for a heartbeat.
 import ./jam { Gesture }
 import ./music { Part, Pitch, Velocity }
+import ./subscription { PitchRange, Subscription }
+import ./voices { Command, VoiceCount }
 
-pub const max_body_size = 4
+pub const max_body_size = 6
 
 // What a client sends.
-pub type Request = heartbeat | keyboard | play(Gesture)
+pub type Request = heartbeat | keyboard | box(Subscription) | play(Gesture)
 
 // Why the hub ends a connection.
 pub table Goodbye | code: u8 {
@@ -22,6 +24,11 @@ pub fn parse_request(body: [u8]) -> Request? {
   match body {
     [] => :heartbeat
     ['K'] => :keyboard
+    ['B', parts_high, parts_low, low, high, voices] if low <= high => :box(Subscription {
+      parts: (u16(parts_high) << 8) | parts_low,
+      range: PitchRange { low: try Pitch.of(low), high: try Pitch.of(high) },
+      voices: try VoiceCount.of(voices),
+    })
 
     // As in MIDI, a start with a velocity of 0 is a release.
     ['R', part, pitch] | ['N', part, pitch, 0] => {
@@ -37,5 +44,14 @@ pub fn parse_request(body: [u8]) -> Request? {
 pub const welcome: List<u8> = frame(['W'])
 
 pub fn goodbye(reason: Goodbye) -> List<u8> { frame(['X', reason.code]) }
+
+pub fn commands(list: [Command]) -> List<u8> { list.flat_map(command_frame) }
+
+fn command_frame(command: Command) -> List<u8> {
+  match command {
+    :start(voice, pitch, velocity) => frame(['N', voice, pitch, velocity])
+    :release(voice, pitch) => frame(['R', voice, pitch])
+  }
+}
 
 fn frame(body: [u8]) -> List<u8> { concat([[u8(body.size)], body]) }
