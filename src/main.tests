@@ -32,8 +32,23 @@ fn with_server(scenario: fn()) {
   scenarios.run(main, settings: ["--listen", "127.0.0.1:8090"], scenario)
 }
 
-// Sends bytes on the named connection, which stays open, and returns what arrives soon after.
-fn send(connection: Str, bytes: [u8]) -> List<u8> { write_bytes(connection, bytes, 20ms).bytes() }
+// Splits what the hub sent into frames, and leaves out the heartbeats.
+fn frames_of(bytes: [u8]) -> List<List<u8>> {
+  var frames = List<List<u8>>(), at = 0
+  while at < bytes.size {
+    end = at + 1 + bytes[at]
+    if bytes[at] > 0 { frames.push(bytes[at..end]) }
+    at = end
+  }
+
+  frames
+}
+
+// Sends bytes on the named connection, which stays open, and returns what arrives soon after, apart
+// from heartbeats.
+fn send(connection: Str, bytes: [u8]) -> List<u8> {
+  frames_of(write_bytes(connection, bytes, 20ms).bytes()).join([])
+}
 
 fn receive(connection: Str) -> List<u8> { send(connection, []) }
 
@@ -138,7 +153,9 @@ test "a bad subscription is refused, and so is anything but a heartbeat after a 
     bad = each(subscribe(0), subscribe(1, low: 61, high: 60), subscribe(1, high: 128))
     expect send("bad", bad) == bad_frame
     expect send("box", subscribe(1) + heartbeat + heartbeat) == welcome
-    expect send("box", press(60)) == bad_frame
+    _ = send("ann", keyboard + press(60))
+    expect send("box", []) == on(0, 60)
+    expect send("box", press(60)) == off(0, 60) + bad_frame
   })
 }
 
@@ -162,5 +179,22 @@ test "a player's notes are released however they leave, and nobody else's are" {
     }
 
     expect receive("box") == off(0, 60)
+  })
+}
+
+test "a box that only listens stays connected, and gets a heartbeat each second" {
+  with_server(() => {
+    expect send("box", subscribe(1)) == welcome
+    wait(10s)
+    expect write_bytes("box", [], 20ms).bytes() == List.filled(10, heartbeat).join([])
+  })
+}
+
+test "a shutdown releases a box's notes before it says goodbye" {
+  with_server(() => {
+    _ = send("ann", keyboard + press(60) + press(64))
+    expect send("box", subscribe(2)) == welcome + on(0, 64) + on(1, 60)
+    simulate(only: [], () => send_sigterm())
+    expect receive("box") == off(0, 64) + off(1, 60) + shutdown
   })
 }

@@ -24,3 +24,6 @@ pub fn SoundBox.follow(edit self, jam: Jam) -> List<Command> {
   has_new_note = tones.any(tone => tone.is_new)
   @voices.sound(if has_new_note { tones.first_items(@voices.count()) } else { tones })
 }
+
+// Returns the commands that release everything, for when the box is about to be disconnected.
+pub fn SoundBox.silence(edit self) -> List<Command> { @voices.sound([]) }

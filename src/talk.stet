@@ -12,10 +12,14 @@ import ./wire { Goodbye, Request }
 // A keyboard that loses power or Wi-Fi never closes its connection, so silence has to end it.
 const max_silence = 5s
 
+// A box hears from the hub at least this often, so it can tell a rest from a broken link.
+const heartbeat_interval = 1s
+
 pub const options: listener.Options = listener.Options {
   max_connections: 256,
   idle_timeout: max_silence,
   request_read_timeout: max_silence,
+  write_timeout: max_silence,
   files_per_connection: 0,
   shutdown_timeout: 4s,
   limits: tasks.Limits { cpu: :per_slice(10s), memory: 4 << 20 },
@@ -75,17 +79,42 @@ fn serve_keyboard(edit connection: Connection) {
 fn serve_box(edit connection: Connection, subscription: Subscription) {
   var box = SoundBox(subscription)
   connection.send(wire.welcome)
+  feed_box(edit connection, edit box) catch e {
+    // If the box is past reaching this fails too, and the first failure is the one to report.
+    as_cleanup(() => {
+      connection.send(wire.commands(box.silence()))
+      connection.flush()
+      connection.mark_idle()
+    }) catch _ {}
+
+    fail e
+  }
+}
+
+// Sends the box its notes until the connection ends.
+fn feed_box(edit connection: Connection, edit box: SoundBox) {
   var version = shared_state.read(SharedHub, state => state.latest)
+  var commands = box.follow(version.jam.value)
+  var next_heartbeat = Clock.monotonic() + heartbeat_interval
   loop {
-    connection.send(wire.commands(box.follow(version.jam.value)))
+    if not commands.is_empty() or Clock.monotonic() >= next_heartbeat {
+      connection.send(if commands.is_empty() { wire.heartbeat } else { wire.commands(commands) })
+      commands.clear()
+      next_heartbeat = Clock.monotonic() + heartbeat_interval
+    }
+
     connection.mark_idle()
+    if listener.is_draining() { fail listener.EndReason.draining }
     event = connection.wait_for_input_or(
       hub.jam_changed,
-      forever,
-      () => version_after(version) is not none,
+      next_heartbeat - Clock.monotonic(),
+      () => shared_state.read(SharedHub, state => state.latest.number != version.number),
     )
     if event is :input { skip_heartbeats(edit connection) }
-    if version_after(version) is some(next) { version = next }
+    if version_after(version) is some(next) {
+      version = next
+      commands = box.follow(version.jam.value)
+    }
   }
 }
 

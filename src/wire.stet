@@ -41,6 +41,7 @@ pub fn parse_request(body: [u8]) -> Request? {
   }
 }
 
+pub const heartbeat: List<u8> = frame([])
 pub const welcome: List<u8> = frame(['W'])
 
 pub fn goodbye(reason: Goodbye) -> List<u8> { frame(['X', reason.code]) }
