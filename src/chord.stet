@@ -21,8 +21,10 @@ pub fn rank(notes: [Note], subscription: Subscription, last_strike: Int) -> List
 }
 
 // The melody and the bass go by the pitches that were played, since folding can swap their order.
+// For the melody, any key that's down beats a note that only the pedal holds. Otherwise a falling
+// tune would be hidden behind its own first note.
 fn melody(notes: [Note], subscription: Subscription) -> Pitch? {
-  place_best(notes, subscription, note => note.pitch)
+  place_best(notes, subscription, note => Int(note.pitch) + if note.is_key_down { 128 } else { 0 })
 }
 
 fn bass(notes: [Note], subscription: Subscription) -> Pitch? {

@@ -38,3 +38,40 @@ test "each player may hold 256 notes" {
   jam.play(bob, :start(2, 60, 100))
   expect jam.play(ann, :start(2, 60, 100)) fails TooManyNotes {}
 }
+
+test "a pedal holds only its own player's notes, on its own part" {
+  var jam = Jam()
+  jam.play(ann, :pedal_down(0))
+  for (player, part, pitch) in [(ann, Part(0), Pitch(60)), (ann, 1, 62), (bob, 0, 64)] {
+    jam.play(player, :start(part, pitch, 100))
+    jam.play(player, :release(part, pitch))
+  }
+
+  jam.play(bob, :pedal_up(0))
+  jam.play(ann, :pedal_up(1))
+  expect jam.held() == [(ann, 60)]
+}
+
+test "lifting the pedal leaves the keys that are down, even one that it had been holding" {
+  var jam = Jam()
+  jam.play(ann, :pedal_down(0))
+  for pitch in [Pitch(60), 64] {
+    jam.play(ann, :start(0, pitch, 100))
+    jam.play(ann, :release(0, pitch))
+  }
+
+  jam.play(ann, :start(0, 60, 100))
+  jam.play(ann, :pedal_up(0))
+  expect jam.held() == [(ann, 60)]
+  jam.play(ann, :release(0, 60))
+  expect jam.held().is_empty()
+}
+
+test "a player who leaves with the pedal down leaves nothing behind" {
+  var jam = Jam()
+  jam.play(ann, :pedal_down(0))
+  jam.play(ann, :start(0, 60, 100))
+  jam.play(ann, :release(0, 60))
+  jam.leave(ann)
+  expect jam.notes.is_empty() and jam.pedals.is_empty()
+}

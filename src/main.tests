@@ -20,6 +20,8 @@ fn press(pitch: u8, part: u8 = 0, velocity: u8 = 100) -> List<u8> {
 
 fn lift(pitch: u8, part: u8 = 0) -> List<u8> { [3, 'R', part, pitch] }
 
+fn pedal(position: u8, part: u8 = 0) -> List<u8> { [3, 'P', part, position] }
+
 fn subscribe(voices: u8, parts: u16 = 0xffff, low: u8 = 0, high: u8 = 127) -> List<u8> {
   [6, 'B', u8(parts >> 8), u8(parts & 0xff), low, high, voices]
 }
@@ -70,7 +72,16 @@ test "a bad first frame ends the connection" {
 test "a number that's out of range, or a second hello, ends a keyboard's connection" {
   with_server(() => {
     expect send("ann", keyboard + press(127, 15, 127) + lift(127, 15)) == welcome
-    bad = each(press(128), press(60, 16), press(60, 0, 128), lift(128), lift(60, 16), keyboard)
+    bad = each(
+      press(128),
+      press(60, 16),
+      press(60, 0, 128),
+      lift(128),
+      lift(60, 16),
+      pedal(2),
+      pedal(1, 16),
+      keyboard,
+    )
     expect send("ann", bad) == bad_frame
   })
 }
@@ -140,6 +151,16 @@ test "a box that joins late starts with the notes that are held" {
   })
 }
 
+test "the pedal holds a note until it's lifted" {
+  with_server(() => {
+    _ = send("box", subscribe(2))
+    _ = send("ann", keyboard + pedal(1) + press(60) + lift(60))
+    expect receive("box") == on(0, 60)
+    _ = send("ann", pedal(0))
+    expect receive("box") == off(0, 60)
+  })
+}
+
 test "a burst of very short notes is played in full" {
   with_server(() => {
     _ = send("box", subscribe(1))
@@ -164,7 +185,7 @@ type Exit = closes | closes_mid_frame | goes_silent | stalls_mid_frame | sends_g
 test "a player's notes are released however they leave, and nobody else's are" {
   with_server(() => {
     _ = send("box", subscribe(3))
-    _ = send("ann", keyboard + press(60) + press(64))
+    _ = send("ann", keyboard + pedal(1) + press(60) + lift(60) + press(64))
     _ = send("bob", keyboard + press(64) + press(67))
     _ = receive("box")
 

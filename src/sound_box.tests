@@ -80,3 +80,15 @@ test "the melody's release doesn't silence another player's note that it was fol
   expect stage.lift(ann, 73).is_empty()
   expect stage.sounding() == [61]
 }
+
+test "under the pedal a falling tune is heard, over the bass that the pedal holds" {
+  var stage = Stage(2)
+  stage.play(ann, :pedal_down(0))
+  stage.press(ann, [48])
+  stage.lift(ann, 48)
+  for pitch in [Pitch(72), 71, 69] {
+    stage.press(ann, [pitch])
+    expect stage.lift(ann, pitch).is_empty()
+    expect stage.sounding() == [48, pitch]
+  }
+}

@@ -37,6 +37,8 @@ pub fn parse_request(body: [u8]) -> Request? {
     ['N', part, pitch, velocity] => {
       :play(:start(try Part.of(part), try Pitch.of(pitch), try Velocity.of(velocity)))
     }
+    ['P', part, 0] => :play(:pedal_up(try Part.of(part)))
+    ['P', part, 1] => :play(:pedal_down(try Part.of(part)))
     else => none
   }
 }
