@@ -161,6 +161,15 @@ test "the pedal holds a note until it's lifted" {
   })
 }
 
+test "a pitch that's struck while it sounds gets a new attack, and no gap" {
+  with_server(() => {
+    _ = send("box", subscribe(2))
+    _ = send("ann", keyboard + press(60) + press(67))
+    _ = send("bob", keyboard + press(60, velocity: 30) + lift(60))
+    expect receive("box") == on(0, 60) + on(1, 67) + [4, 'A', 0, 60, 30]
+  })
+}
+
 test "a burst of very short notes is played in full" {
   with_server(() => {
     _ = send("box", subscribe(1))

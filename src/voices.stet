@@ -6,6 +6,7 @@ pub type VoiceCount = u8 where it >= 1
 pub type Command =
   | start(voice: u8, pitch: Pitch, velocity: Velocity)
   | release(voice: u8, pitch: Pitch)
+  | restrike(voice: u8, pitch: Pitch, velocity: Velocity)  // a new attack on a pitch that goes on
 
 // The pitch that each voice is sounding, or none if it's silent.
 pub type Voices { pub readonly pitches: List<Pitch?> } where 1 <= pitches.size <= 255
@@ -28,10 +29,14 @@ pub fn Voices.sound(edit self, tones: [Tone]) -> List<Command> {
   }
 
   for tone in tones {
-    if @is_sounding(tone.pitch) { continue }
-    voice = @pitches.find(none) else continue
-    @pitches[voice] = tone.pitch
-    commands.push(:start(u8(voice), tone.pitch, tone.velocity))
+    if @pitches.find(tone.pitch) is some(voice) {
+      if tone.is_new {
+        commands.push(:restrike(u8(voice), tone.pitch, tone.velocity))
+      }
+    } else if @pitches.find(none) is some(voice) {
+      @pitches[voice] = tone.pitch
+      commands.push(:start(u8(voice), tone.pitch, tone.velocity))
+    }
   }
 
   commands

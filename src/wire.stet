@@ -54,6 +54,7 @@ fn command_frame(command: Command) -> List<u8> {
   match command {
     :start(voice, pitch, velocity) => frame(['N', voice, pitch, velocity])
     :release(voice, pitch) => frame(['R', voice, pitch])
+    :restrike(voice, pitch, velocity) => frame(['A', voice, pitch, velocity])
   }
 }
 
