@@ -56,9 +56,10 @@ fn Hub.publish(edit self, edit tx: Tx, take next: Jam) {
   tx.wake_all(jam_changed)
 }
 
-// Returns the version after the numbered one, or none if there isn't one yet. A box that has fallen
-// too far behind gets the latest, and so skips the notes that came and went meanwhile.
-pub fn Hub.version_after(self, number: Int) -> Version? {
+// Returns the version after the one that a box last followed, or none if there isn't one yet. A box
+// that's new or too far behind gets the latest, and so skips the notes that came and went.
+pub fn Hub.version_after(self, followed: Int?) -> Version? {
+  number = followed else return @latest
   if number == @latest.number { return none }
   first_kept = @latest.number - @earlier.size()
   @earlier.get(number + 1 - first_kept) else @latest

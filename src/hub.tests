@@ -8,5 +8,6 @@ test "a box gets each version in turn, unless it's too far behind" {
   hub = hub_after(200)
   for number in 71..200 { expect hub.version_after(number)?.number == number + 1 }
   expect hub.version_after(each(0, 70))?.number == 200
+  expect hub.version_after(none)?.number == 200
   expect hub.version_after(200) is none
 }

@@ -22,8 +22,14 @@ fn lift(pitch: u8, part: u8 = 0) -> List<u8> { [3, 'R', part, pitch] }
 
 fn pedal(position: u8, part: u8 = 0) -> List<u8> { [3, 'P', part, position] }
 
-fn subscribe(voices: u8, parts: u16 = 0xffff, low: u8 = 0, high: u8 = 127) -> List<u8> {
-  [6, 'B', u8(parts >> 8), u8(parts & 0xff), low, high, voices]
+fn subscribe(
+  voices: u8,
+  parts: u16 = 0xffff,
+  low: u8 = 0,
+  high: u8 = 127,
+  step_ms: u8 = 0,
+) -> List<u8> {
+  [7, 'B', u8(parts >> 8), u8(parts & 0xff), low, high, voices, step_ms]
 }
 
 fn on(voice: u8, pitch: u8, velocity: u8 = 100) -> List<u8> { [4, 'N', voice, pitch, velocity] }
@@ -167,6 +173,20 @@ test "a pitch that's struck while it sounds gets a new attack, and no gap" {
     _ = send("ann", keyboard + press(60) + press(67))
     _ = send("bob", keyboard + press(60, velocity: 30) + lift(60))
     expect receive("box") == on(0, 60) + on(1, 67) + [4, 'A', 0, 60, 30]
+  })
+}
+
+test "a box that asks gets an arpeggio, at its own pace, until the chord ends" {
+  with_server(() => {
+    _ = send("ann", keyboard + press(60) + press(64) + press(67))
+    expect send("box", subscribe(2, step_ms: 250)) == welcome + on(0, 67) + on(1, 60)
+    wait(900ms)
+    cycle = off(1, 60) + on(1, 64) + off(1, 64) + on(1, 60)
+    expect receive("box") == cycle + cycle
+
+    close("ann")
+    wait(1s)
+    expect receive("box") == off(0, 67) + off(1, 60)
   })
 }
 

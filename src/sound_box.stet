@@ -1,13 +1,20 @@
 // Chooses which of the jam's notes one box plays.
 import ./chord
 import ./jam { Jam }
+import ./music { Pitch, Tone }
 import ./subscription { Subscription }
 import ./voices { Command, Voices }
+
+// In an arpeggio all the voices but one hold the best-ranked tones, and the other tones take turns
+// on the voice that's left.
+data Turn { pitch: Pitch, ends: MonotonicTime }
 
 pub type SoundBox {
   subscription: Subscription,
   voices: Voices,
-  last_strike: Int = 0,  // the jam's latest strike when the box last followed it
+  tones: List<Tone> = [],  // all that the box could play, best first
+  last_strike: Int = 0,    // the jam's latest strike when the box last followed it
+  turn: Turn? = none,      // none unless an arpeggio is running
 }
 
 pub fn SoundBox.new(subscription: Subscription) -> SoundBox {
@@ -15,14 +22,56 @@ pub fn SoundBox.new(subscription: Subscription) -> SoundBox {
 }
 
 // Returns the commands that bring the box up to date with the jam, however much has happened.
-pub fn SoundBox.follow(edit self, jam: Jam) -> List<Command> {
+pub fn SoundBox.follow(edit self, jam: Jam, now: MonotonicTime) -> List<Command> {
   tones = chord.rank(jam.notes, @subscription, @last_strike)
   @last_strike = jam.last_strike
+  @tones = tones.map(tone => Tone { ..tone, is_new: false })
+
+  // A running arpeggio keeps its beat, or fast playing would stop it from ever moving on.
+  count = @voices.count()
+  @turn = if @subscription.arpeggio_step is some(step) and tones.size > count {
+    @turn else Turn { pitch: tones[count - 1].pitch, ends: now + step }
+  } else {
+    none
+  }
 
   // Only a new note may take a voice from a pitch that's still held. A release can change the
   // ranking too, but acting on that could silence a pitch that another player holds.
   has_new_note = tones.any(tone => tone.is_new)
-  @voices.sound(if has_new_note { tones.first_items(@voices.count()) } else { tones })
+  @voices.sound(if has_new_note { choose(tones, count, @turn?.pitch) } else { tones })
+}
+
+// When to call `step_arpeggio` next, or none if no arpeggio is running.
+pub fn SoundBox.next_step(self) -> MonotonicTime? { @turn?.ends }
+
+// If a turn is over, gives the next one to the next pitch up, or after the highest to the lowest.
+pub fn SoundBox.step_arpeggio(edit self, now: MonotonicTime) -> List<Command> {
+  turn = @turn else return []
+  if now < turn.ends { return [] }
+  step = @subscription.arpeggio_step else panic("only a box that asks has an arpeggio")
+  count = @voices.count()
+  next = @tones[count - 1..].min_by(tone => (tone.pitch <= turn.pitch, tone.pitch))
+    else panic("an arpeggio has more tones than voices")
+
+  // A step that's a little late keeps the beat. Steps that were missed altogether aren't made up.
+  @turn = Turn {
+    pitch: next.pitch,
+    ends: (if now < turn.ends + step { turn.ends } else { now }) + step,
+  }
+
+  @voices.sound(choose(@tones, count, next.pitch))
+}
+
+// Returns the best `count` tones, with the last giving way to the one whose turn it is.
+fn choose(tones: [Tone], count: Size, turn: Pitch?) -> List<Tone> {
+  require count >= 1
+
+  var chosen = copy tones.first_items(count)
+  if tones.find_where(tone => tone.pitch == turn) is some(at) and at >= count {
+    chosen[count - 1] = tones[at]
+  }
+
+  chosen
 }
 
 // Returns the commands that release everything, for when the box is about to be disconnected.

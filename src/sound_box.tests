@@ -7,16 +7,20 @@ const ann = 1
 const bob = 2
 
 // One box that follows a jam. It plays part 0, from C3 to C5.
-type Stage { jam: Jam, box: SoundBox }
+type Stage { jam: Jam, box: SoundBox, now: MonotonicTime }
 
-fn Stage.new(voices: VoiceCount) -> Stage {
+fn Stage.new(voices: VoiceCount, arpeggio_step: Duration? = none) -> Stage {
   range = PitchRange { low: 48, high: 72 }
-  Stage { jam: Jam(), box: SoundBox(Subscription { parts: 1, range, voices }) }
+  Stage {
+    jam: Jam(),
+    box: SoundBox(Subscription { parts: 1, range, voices, arpeggio_step }),
+    now: Clock.monotonic(),
+  }
 }
 
 fn Stage.play(edit self, player: Int, gesture: Gesture) -> ignorable List<Command> {
   @jam.play(player, gesture)
-  @box.follow(@jam)
+  @box.follow(@jam, @now)
 }
 
 fn Stage.press(edit self, player: Int, pitches: [Pitch]) {
@@ -25,6 +29,11 @@ fn Stage.press(edit self, player: Int, pitches: [Pitch]) {
 
 fn Stage.lift(edit self, player: Int, pitch: Pitch) -> ignorable List<Command> {
   @play(player, :release(0, pitch))
+}
+
+fn Stage.wait(edit self, time: Duration) -> ignorable List<Command> {
+  @now += time
+  @box.step_arpeggio(@now)
 }
 
 fn Stage.sounding(self) -> List<Pitch> { @box.voices.pitches.filter_map(pitch => pitch).sorted() }
@@ -62,7 +71,7 @@ test "a pitch that two players hold sounds until both release it" {
   stage.press(bob, [each(72, 84)])
   expect stage.lift(ann, 72).is_empty()
   stage.jam.leave(bob)
-  expect stage.box.follow(stage.jam) == [:release(0, 72)]
+  expect stage.box.follow(stage.jam, stage.now) == [:release(0, 72)]
 }
 
 test "a release doesn't cost another player's note its voice by making it older" {
@@ -91,4 +100,53 @@ test "under the pedal a falling tune is heard, over the bass that the pedal hold
     expect stage.lift(ann, pitch).is_empty()
     expect stage.sounding() == [48, pitch]
   }
+}
+
+test "an arpeggio runs upward on one voice, while the others hold the melody and the bass" {
+  expected: List<List<List<Pitch>>> = [
+    [[48], [60], [64], [72], [48]],
+    [[60, 72], [64, 72], [48, 72], [60, 72]],
+    [[48, 60, 72], [48, 64, 72], [48, 60, 72]],
+  ]
+  voices = each(1..=3)
+  var stage = Stage(VoiceCount(voices), 20ms)
+  stage.press(ann, [72, 48, 60, 64])
+  for pitches in expected[voices - 1] {
+    expect stage.wait(19ms).is_empty()
+    stage.wait(1ms)
+    expect stage.sounding() == pitches
+  }
+}
+
+test "there's no arpeggio once the chord fits, or for a box that didn't ask" {
+  var plain = Stage(2), stage = Stage(2, 20ms)
+  plain.press(ann, [48, 60, 72])
+  expect plain.box.next_step() is none
+
+  stage.press(ann, [48, 60, 72])
+  expect stage.box.next_step() == stage.now + 20ms
+  stage.lift(ann, 60)
+  expect stage.box.next_step() is none
+  expect stage.sounding() == [48, 72]
+}
+
+test "fast playing doesn't hold an arpeggio back" {
+  var stage = Stage(1, 20ms), heard = List<Pitch>()
+  stage.press(ann, [72, 60, 64])
+  for _ in 0..6 {
+    stage.wait(10ms)
+    stage.press(bob, [72])
+    heard.extend(stage.sounding())
+  }
+
+  expect heard == [72, 60, 60, 64, 64, 72]
+}
+
+test "a late step keeps the beat, and missed steps aren't made up" {
+  var stage = Stage(1, 20ms)
+  stage.press(ann, [72, 60])
+  stage.wait(25ms)
+  expect stage.box.next_step() == stage.now + 15ms
+  stage.wait(1s)
+  expect stage.box.next_step() == stage.now + 20ms
 }

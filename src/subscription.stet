@@ -26,6 +26,8 @@ pub data Subscription {
   parts: u16,  // Bit n is set if the box plays part n.
   range: PitchRange,
   voices: VoiceCount,
+  // how long each note of an arpeggio lasts, if the box wants them
+  arpeggio_step: Duration? = none,
 }
 
 // Returns the pitch at which the box plays a note, or none if it doesn't play it.

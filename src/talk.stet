@@ -3,10 +3,11 @@ import net
 import shared_state
 import tasks
 import server/listener { Connection }
-import ./hub { SharedHub, Version }
+import ./hub { SharedHub }
 import ./jam { Gesture, TooManyNotes }
 import ./sound_box { SoundBox }
 import ./subscription { Subscription }
+import ./voices { Command }
 import ./wire { Goodbye, Request }
 
 // A keyboard that loses power or Wi-Fi never closes its connection, so silence has to end it.
@@ -93,33 +94,30 @@ fn serve_box(edit connection: Connection, subscription: Subscription) {
 
 // Sends the box its notes until the connection ends.
 fn feed_box(edit connection: Connection, edit box: SoundBox) {
-  var version = shared_state.read(SharedHub, state => state.latest)
-  var commands = box.follow(version.jam.value)
-  var next_heartbeat = Clock.monotonic() + heartbeat_interval
+  var followed: Int? = none, next_heartbeat = Clock.monotonic() + heartbeat_interval
   loop {
-    if not commands.is_empty() or Clock.monotonic() >= next_heartbeat {
+    now = Clock.monotonic()
+    var commands = List<Command>()
+    if shared_state.read(SharedHub, state => state.version_after(followed)) is some(version) {
+      followed = version.number
+      commands = box.follow(version.jam.value, now)
+    }
+
+    commands.append(box.step_arpeggio(now))
+    if not commands.is_empty() or now >= next_heartbeat {
       connection.send(if commands.is_empty() { wire.heartbeat } else { wire.commands(commands) })
-      commands.clear()
-      next_heartbeat = Clock.monotonic() + heartbeat_interval
+      next_heartbeat = now + heartbeat_interval
     }
 
     connection.mark_idle()
     if listener.is_draining() { fail listener.EndReason.draining }
     event = connection.wait_for_input_or(
       hub.jam_changed,
-      next_heartbeat - Clock.monotonic(),
-      () => shared_state.read(SharedHub, state => state.latest.number != version.number),
+      min(next_heartbeat, box.next_step() else next_heartbeat) - Clock.monotonic(),
+      () => shared_state.read(SharedHub, state => state.latest.number != followed),
     )
     if event is :input { skip_heartbeats(edit connection) }
-    if version_after(version) is some(next) {
-      version = next
-      commands = box.follow(version.jam.value)
-    }
   }
-}
-
-fn version_after(version: Version) -> Version? {
-  shared_state.read(SharedHub, state => state.version_after(version.number))
 }
 
 // A box may send nothing else, so its music never has to wait for the rest of a frame.

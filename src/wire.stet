@@ -5,7 +5,7 @@ import ./music { Part, Pitch, Velocity }
 import ./subscription { PitchRange, Subscription }
 import ./voices { Command, VoiceCount }
 
-pub const max_body_size = 6
+pub const max_body_size = 7
 
 // What a client sends.
 pub type Request = heartbeat | keyboard | box(Subscription) | play(Gesture)
@@ -24,10 +24,11 @@ pub fn parse_request(body: [u8]) -> Request? {
   match body {
     [] => :heartbeat
     ['K'] => :keyboard
-    ['B', parts_high, parts_low, low, high, voices] if low <= high => :box(Subscription {
+    ['B', parts_high, parts_low, low, high, voices, step] if low <= high => :box(Subscription {
       parts: (u16(parts_high) << 8) | parts_low,
       range: PitchRange { low: try Pitch.of(low), high: try Pitch.of(high) },
       voices: try VoiceCount.of(voices),
+      arpeggio_step: if step == 0 { none } else { Duration.from_ms(step) },
     })
 
     // As in MIDI, a start with a velocity of 0 is a release.
