@@ -248,3 +248,49 @@ test "a shutdown releases a box's notes before it says goodbye" {
     expect receive("box") == off(0, 64) + off(1, 60) + shutdown
   })
 }
+
+// Returns the pitches that are sounding after a box has obeyed these frames, each of which has to
+// make sense where it comes.
+fn sounding_after(bytes: [u8], voice_count: Int) -> List<u8> {
+  var voices: List<u8?> = List.filled(voice_count, none)
+  for frame in frames_of(bytes) {
+    [_, kind, voice, pitch, ..] = frame else panic("this frame isn't about a note")
+    expect voices[voice] == if kind == 'N' { none } else { pitch }
+    voices[voice] = if kind == 'R' { none } else { pitch }
+  }
+
+  voices.filter_map(pitch => pitch).sorted()
+}
+
+test "players who play and leave at once never silence a held pitch, or leave one stuck" {
+  with_server(() => {
+    _ = send("box", subscribe(2))
+    _ = send("holder", keyboard + press(84))
+    simulate(only: [], () => tasks.each_index(3, i => {
+      own = u8(60 + i)
+      _ = send("player-{i}", keyboard + press(84) + pedal(1) + press(own) + lift(own))
+      _ = send("player-{i}", pedal(0) + lift(84) + press(own) + press(84))
+      close("player-{i}")
+    }))
+
+    wait(500ms)
+    heard = receive("box")
+    expect sounding_after(heard, 2) == [84]
+    expect not frames_of(heard).has(off(0, 84))
+  })
+}
+
+test "a box that stops reading holds nobody up, and then catches up with nothing stuck" {
+  set_time_limit(120s)
+  with_server(() => {
+    _ = send("stalled", subscribe(2))
+    _ = send("attentive", subscribe(2, parts: 2))
+    flood = List.filled(9000, press(60) + lift(60)).join([])
+    _ = send("ann", keyboard + press(40) + flood + lift(40) + press(72, part: 1))
+    expect receive("attentive") == on(0, 72)
+
+    heard = receive("stalled")
+    expect frames_of(heard).size < 18_000
+    expect sounding_after(heard, 2) == [72]
+  })
+}
