@@ -73,7 +73,8 @@ fn serve_keyboard(edit connection: Connection) {
     }
 
     // Let the boxes and the other players have a turn, however many frames are waiting.
-    _ = tasks.yield_now()
+    // `yield_now` would let a burst run on for more versions than the hub keeps.
+    _ = tasks.sleep(0s)
   }
 }
 
@@ -98,9 +99,9 @@ fn feed_box(edit connection: Connection, edit box: SoundBox) {
   loop {
     now = Clock.monotonic()
     var commands = List<Command>()
-    if shared_state.read(SharedHub, state => state.version_after(followed)) is some(version) {
+    while shared_state.read(SharedHub, state => state.version_after(followed)) is some(version) {
       followed = version.number
-      commands = box.follow(version.jam.value, now)
+      commands.append(box.follow(version.jam.value, now))
     }
 
     commands.append(box.step_arpeggio(now))
