@@ -31,10 +31,34 @@ pub type Jam {
   pub readonly last_strike: Int = 0,  // Strikes are numbered from 1, in the order they're played.
   pedals: Set<(Int, Part)> = Set(),   // the pedals that are down, by player and part
 }
+  // No note outlasts both its key and its pedal.
+  claim every note in @notes { note.is_key_down or @pedals.has((note.player, note.part)) }
+  claim every note in @notes { note.strike <= @last_strike }
 
 pub fn Jam.new() -> Jam { Jam {} }
 
 pub fn Jam.play(edit self, player: Int, gesture: Gesture) {
+  // Nothing that a player does touches another player's notes.
+  claim every note in old @notes { note.player == player or @notes.has(note) }
+  claim every note in @notes { note.player == player or (old @notes).has(note) }
+
+  // A release lifts the key, and only a start counts as a strike.
+  claim if gesture is :release(part, pitch) {
+    every note in @notes {
+      if note.player == player and note.part == part and note.pitch == pitch {
+        not note.is_key_down
+      }
+    }
+  }
+
+  claim if gesture is :pedal_up(part) {
+    every note in @notes {
+      if note.player == player and note.part == part { note.is_key_down }
+    }
+  }
+
+  claim gesture is :start(_, _, _) or @last_strike == old @last_strike
+
   match gesture {
     :start(part, pitch, velocity) => @start(player, part, pitch, velocity)
     :release(part, pitch) => @release(player, part, pitch)
@@ -68,6 +92,10 @@ fn Jam.lift_pedal(edit self, player: Int, part: Part) {
 }
 
 pub fn Jam.leave(edit self, player: Int) {
+  claim every note in @notes { note.player != player and (old @notes).has(note) }
+  claim every note in old @notes { note.player == player or @notes.has(note) }
+  claim @last_strike == old @last_strike
+
   @notes.retain(note => note.player != player)
   @pedals.retain(pedal => pedal.0 != player)
 }

@@ -17,11 +17,45 @@ pub fn Voices.count(self) -> Size { @pitches.size }
 
 pub fn Voices.is_sounding(self, pitch: Pitch) -> Bool { @pitches.has(pitch) }
 
+// What a box's voices sound after it obeys the commands. It's none if one of them names a voice
+// that the box doesn't have, starts a voice that's busy, or names a pitch that its voice isn't
+// sounding.
+pub spec fn obeyed(pitches: [Pitch?], commands: [Command]) -> [Pitch?]? {
+  command = commands.last() else return pitches
+  before = try obeyed(pitches, commands[..commands.size - 1])
+  match command {
+    :start(voice, pitch, _) => changed(before, voice, none, pitch)
+    :release(voice, pitch) => changed(before, voice, pitch, none)
+    :restrike(voice, pitch, _) => changed(before, voice, pitch, pitch)
+  }
+}
+
+spec fn changed(pitches: [Pitch?], voice: u8, from: Pitch?, to: Pitch?) -> [Pitch?]? {
+  if voice >= pitches.size or pitches[voice] != from { return none }
+  pitches[..voice] + [to] + pitches[voice + 1..]
+}
+
+pub spec fn has_pitch(tones: [Tone], pitch: Pitch) -> Bool {
+  any tone in tones { tone.pitch == pitch }
+}
+
 // Releases each pitch that isn't among the tones, and gives the free voices to the tones in order.
 // A pitch that's already sounding stays on its voice. Returns the commands that tell the box so.
 pub fn Voices.sound(edit self, tones: [Tone]) -> List<Command> {
+  claim @pitches.size == old @pitches.size
+  claim obeyed(old @pitches, result) == @pitches
+  claim every slot in @pitches {
+    if slot is some(pitch) { has_pitch(tones, pitch) }
+  }
+
+  claim every voice, slot in old @pitches {
+    if slot is some(pitch) and has_pitch(tones, pitch) { @pitches[voice] == slot }
+  }
+
   var commands = List<Command>()
   for voice in 0..@pitches.size {
+    invariant obeyed(old @pitches, commands) == @pitches
+
     if @pitches[voice] is some(pitch) and not tones.any(tone => tone.pitch == pitch) {
       @pitches[voice] = none
       commands.push(:release(u8(voice), pitch))
@@ -29,6 +63,8 @@ pub fn Voices.sound(edit self, tones: [Tone]) -> List<Command> {
   }
 
   for tone in tones {
+    invariant obeyed(old @pitches, commands) == @pitches
+
     if @pitches.find(tone.pitch) is some(voice) {
       if tone.is_new {
         commands.push(:restrike(u8(voice), tone.pitch, tone.velocity))
