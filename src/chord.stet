@@ -2,13 +2,39 @@
 import ./jam { Note }
 import ./music { Pitch, Tone }
 import ./subscription { Subscription }
+import ./voices { has_pitch }
+
+// Whether somebody holds a note that the box plays at this pitch.
+pub spec fn is_held(notes: [Note], subscription: Subscription, pitch: Pitch) -> Bool {
+  any note in notes { subscription.place(note.part, note.pitch) == pitch }
+}
 
 // Returns a tone for each pitch that the box could play: the melody, then the bass, then the rest
 // from newest to oldest. Notes that land on one pitch become one tone, as loud as the newest.
 // A tone is new if it was struck after `last_strike`.
 pub fn rank(notes: [Note], subscription: Subscription, last_strike: Int) -> List<Tone> {
+  claim every tone in result { is_held(notes, subscription, tone.pitch) }
+  claim every pitch: Pitch {
+    if is_held(notes, subscription, pitch) { has_pitch(result, pitch) }
+  }
+
+  claim if notes.all(note => note.strike <= last_strike) { result.all(tone => not tone.is_new) }
+
   var tones = List<Tone>(), is_listed = [false; 128]
-  for _, note in reverse notes {
+  for at, note in reverse notes {
+    invariant every tone in tones { is_held(notes, subscription, tone.pitch) }
+    invariant every pitch: Pitch {
+      if is_listed[pitch] { has_pitch(tones, pitch) }
+    }
+
+    invariant every done in notes[at..] {
+      if subscription.place(done.part, done.pitch) is some(pitch) { is_listed[pitch] }
+    }
+
+    invariant if notes.all(each => each.strike <= last_strike) {
+      tones.all(tone => not tone.is_new)
+    }
+
     if subscription.place(note.part, note.pitch) is some(pitch) and not is_listed[pitch] {
       is_listed[pitch] = true
       tones.push(Tone { pitch, velocity: note.velocity, is_new: note.strike > last_strike })
@@ -46,6 +72,9 @@ fn place_best(notes: [Note], subscription: Subscription, score: fn(Note) -> Int)
 }
 
 fn move_to_front(edit tones: List<Tone>, pitch: Pitch?) {
+  claim every tone in tones { (old tones).has(tone) }
+  claim every tone in old tones { tones.has(tone) }
+
   at = tones.find_where(tone => tone.pitch == pitch) else return
   tone = tones.remove(at)
   tones.insert(0, tone)

@@ -1,9 +1,9 @@
 // Chooses which of the jam's notes one box plays.
-import ./chord
+import ./chord { is_held }
 import ./jam { Jam }
 import ./music { Pitch, Tone }
 import ./subscription { Subscription }
-import ./voices { Command, Voices }
+import ./voices { Command, Voices, has_pitch, obeyed }
 
 // In an arpeggio all the voices but one hold the best-ranked tones, and the other tones take turns
 // on the voice that's left.
@@ -16,13 +16,37 @@ pub type SoundBox {
   last_strike: Int = 0,    // the jam's latest strike when the box last followed it
   turn: Turn? = none,      // none unless an arpeggio is running
 }
+  // A box never has more sounding notes than it has voices.
+  claim @voices.pitches.size == @subscription.voices
 
 pub fn SoundBox.new(subscription: Subscription) -> SoundBox {
+  claim result.subscription == subscription
+  claim every slot in result.voices.pitches { slot is none }
+
   SoundBox { subscription, voices: Voices(subscription.voices) }
 }
 
 // Returns the commands that bring the box up to date with the jam, however much has happened.
 pub fn SoundBox.follow(edit self, jam: Jam, now: MonotonicTime) -> List<Command> {
+  claim obeyed(old @voices.pitches, result) == @voices.pitches
+  claim @subscription == old @subscription and @last_strike == jam.last_strike
+
+  // Nothing is stuck: all that the box sounds, or may sound in an arpeggio, is held by somebody.
+  claim every slot in @voices.pitches {
+    if slot is some(pitch) { is_held(jam.notes, @subscription, pitch) }
+  }
+
+  claim every tone in @tones { is_held(jam.notes, @subscription, tone.pitch) }
+
+  // If nobody has struck a key, a pitch that anybody still holds stays on its voice.
+  claim if jam.last_strike == old @last_strike {
+    every voice, slot in old @voices.pitches {
+      if slot is some(pitch) and is_held(jam.notes, @subscription, pitch) {
+        @voices.pitches[voice] == slot
+      }
+    }
+  }
+
   tones = chord.rank(jam.notes, @subscription, @last_strike)
   @last_strike = jam.last_strike
   @tones = tones.map(tone => Tone { ..tone, is_new: false })
@@ -46,6 +70,13 @@ pub fn SoundBox.next_step(self) -> MonotonicTime? { @turn?.ends }
 
 // If a turn is over, gives the next one to the next pitch up, or after the highest to the lowest.
 pub fn SoundBox.step_arpeggio(edit self, now: MonotonicTime) -> List<Command> {
+  claim obeyed(old @voices.pitches, result) == @voices.pitches
+  claim @subscription == old @subscription and @last_strike == old @last_strike
+  claim @tones == old @tones
+  claim every slot in @voices.pitches {
+    if slot is some(pitch) { has_pitch(@tones, pitch) or (old @voices.pitches).has(slot) }
+  }
+
   turn = @turn else return []
   if now < turn.ends { return [] }
   step = @subscription.arpeggio_step else panic("only a box that asks has an arpeggio")
@@ -65,6 +96,7 @@ pub fn SoundBox.step_arpeggio(edit self, now: MonotonicTime) -> List<Command> {
 // Returns the best `count` tones, with the last giving way to the one whose turn it is.
 fn choose(tones: [Tone], count: Size, turn: Pitch?) -> List<Tone> {
   require count >= 1
+  claim every tone in result { tones.has(tone) }
 
   var chosen = copy tones.first_items(count)
   if tones.find_where(tone => tone.pitch == turn) is some(at) and at >= count {
@@ -75,4 +107,9 @@ fn choose(tones: [Tone], count: Size, turn: Pitch?) -> List<Tone> {
 }
 
 // Returns the commands that release everything, for when the box is about to be disconnected.
-pub fn SoundBox.silence(edit self) -> List<Command> { @voices.sound([]) }
+pub fn SoundBox.silence(edit self) -> List<Command> {
+  claim obeyed(old @voices.pitches, result) == @voices.pitches
+  claim every slot in @voices.pitches { slot is none }
+
+  @voices.sound([])
+}
