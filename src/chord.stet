@@ -9,6 +9,15 @@ pub spec fn is_held(notes: [Note], subscription: Subscription, pitch: Pitch) -> 
   any note in notes { subscription.place(note.part, note.pitch) == pitch }
 }
 
+// Whether the newest note was struck after `last_strike`, and is one that the box plays.
+pub spec fn is_just_struck(notes: [Note], subscription: Subscription, last_strike: Int) -> Bool {
+  notes.last() is some(note) and note.strike > last_strike and can_play(subscription, note)
+}
+
+spec fn can_play(subscription: Subscription, note: Note) -> Bool {
+  subscription.place(note.part, note.pitch) is not none
+}
+
 // Returns a tone for each pitch that the box could play: the melody, then the bass, then the rest
 // from newest to oldest. Notes that land on one pitch become one tone, as loud as the newest.
 // A tone is new if it was struck after `last_strike`.
@@ -19,6 +28,9 @@ pub fn rank(notes: [Note], subscription: Subscription, last_strike: Int) -> List
   }
 
   claim if notes.all(note => note.strike <= last_strike) { result.all(tone => not tone.is_new) }
+  claim if is_just_struck(notes, subscription, last_strike) { result.any(tone => tone.is_new) }
+  claim if melody(notes, subscription) is some(pitch) { has_pitch(result.first_items(1), pitch) }
+  claim if bass(notes, subscription) is some(pitch) { has_pitch(result.first_items(2), pitch) }
 
   var tones = List<Tone>(), is_listed = [false; 128]
   for at, note in reverse notes {
@@ -27,6 +39,11 @@ pub fn rank(notes: [Note], subscription: Subscription, last_strike: Int) -> List
       if is_listed[pitch] { has_pitch(tones, pitch) }
     }
 
+    invariant if at < notes.size and is_just_struck(notes, subscription, last_strike) {
+      tones.size > 0 and tones[0].is_new
+    }
+
+    invariant at < notes.size or tones.is_empty()
     invariant every done in notes[at..] {
       if subscription.place(done.part, done.pitch) is some(pitch) { is_listed[pitch] }
     }
@@ -49,18 +66,42 @@ pub fn rank(notes: [Note], subscription: Subscription, last_strike: Int) -> List
 // The melody and the bass go by the pitches that were played, since folding can swap their order.
 // For the melody, any key that's down beats a note that only the pedal holds. Otherwise a falling
 // tune would be hidden behind its own first note.
-fn melody(notes: [Note], subscription: Subscription) -> Pitch? {
+pub fn melody(notes: [Note], subscription: Subscription) -> Pitch? {
+  claim (result is none) == notes.all(note => not can_play(subscription, note))
+  claim result is none or any top in notes {
+    subscription.place(top.part, top.pitch) == result and every note in notes {
+      if can_play(subscription, note) {
+        if note.is_key_down == top.is_key_down { note.pitch <= top.pitch } else { top.is_key_down }
+      }
+    }
+  }
+
   place_best(notes, subscription, note => Int(note.pitch) + if note.is_key_down { 128 } else { 0 })
 }
 
-fn bass(notes: [Note], subscription: Subscription) -> Pitch? {
+pub fn bass(notes: [Note], subscription: Subscription) -> Pitch? {
+  claim (result is none) == notes.all(note => not can_play(subscription, note))
+  claim result is none or any bottom in notes {
+    subscription.place(bottom.part, bottom.pitch) == result and every note in notes {
+      if can_play(subscription, note) { note.pitch >= bottom.pitch }
+    }
+  }
+
   place_best(notes, subscription, note => -Int(note.pitch))
 }
 
 // Returns the box's pitch for the note with the highest score, of those that it can play.
 fn place_best(notes: [Note], subscription: Subscription, score: fn(Note) -> Int) -> Pitch? {
   var best: Pitch? = none, best_score = 0
-  for note in notes {
+  for at, note in notes {
+    invariant best is none or any done in notes[..at] {
+      subscription.place(done.part, done.pitch) == best and score(done) == best_score
+    }
+
+    invariant every done in notes[..at] {
+      if can_play(subscription, done) { best is not none and score(done) <= best_score }
+    }
+
     if best is not none and score(note) <= best_score { continue }
     if subscription.place(note.part, note.pitch) is some(pitch) {
       best = pitch
@@ -74,6 +115,9 @@ fn place_best(notes: [Note], subscription: Subscription, score: fn(Note) -> Int)
 fn move_to_front(edit tones: List<Tone>, pitch: Pitch?) {
   claim every tone in tones { (old tones).has(tone) }
   claim every tone in old tones { tones.has(tone) }
+  claim tones.size == old tones.size
+  claim if pitch is some(first) and has_pitch(old tones, first) { tones[0].pitch == first }
+  claim if tones.size > 0 { tones.first_items(2).has((old tones)[0]) }
 
   at = tones.find_where(tone => tone.pitch == pitch) else return
   tone = tones.remove(at)

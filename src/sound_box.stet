@@ -1,5 +1,5 @@
 // Chooses which of the jam's notes one box plays.
-import ./chord { is_held }
+import ./chord { is_held, is_just_struck }
 import ./jam { Jam }
 import ./music { Pitch, Tone }
 import ./subscription { Subscription }
@@ -45,6 +45,13 @@ pub fn SoundBox.follow(edit self, jam: Jam, now: MonotonicTime) -> List<Command>
         @voices.pitches[voice] == slot
       }
     }
+  }
+
+  // After a new note the melody sounds, and then the bass, on the voices that no arpeggio needs.
+  claim if is_just_struck(jam.notes, @subscription, old @last_strike) {
+    steady = Int(@subscription.voices) - if @subscription.arpeggio_step is none { 0 } else { 1 }
+    (steady < 1 or @voices.pitches.has(chord.melody(jam.notes, @subscription)))
+      and (steady < 2 or @voices.pitches.has(chord.bass(jam.notes, @subscription)))
   }
 
   tones = chord.rank(jam.notes, @subscription, @last_strike)
@@ -97,6 +104,8 @@ pub fn SoundBox.step_arpeggio(edit self, now: MonotonicTime) -> List<Command> {
 fn choose(tones: [Tone], count: Size, turn: Pitch?) -> List<Tone> {
   require count >= 1
   claim every tone in result { tones.has(tone) }
+  claim result.size == min(count, tones.size)
+  claim every at, tone in result { tone == tones[at] or (turn is not none and at == count - 1) }
 
   var chosen = copy tones.first_items(count)
   if tones.find_where(tone => tone.pitch == turn) is some(at) and at >= count {

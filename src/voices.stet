@@ -10,6 +10,14 @@ pub type Command =
 
 // The pitch that each voice is sounding, or none if it's silent.
 pub type Voices { pub readonly pitches: List<Pitch?> } where 1 <= pitches.size <= 255
+  // No pitch takes up two voices.
+  claim is_each_pitch_once(@pitches)
+
+spec fn is_each_pitch_once(pitches: [Pitch?]) -> Bool {
+  every a in 0..pitches.size {
+    every b in 0..pitches.size { a == b or pitches[a] is none or pitches[a] != pitches[b] }
+  }
+}
 
 pub fn Voices.new(count: VoiceCount) -> Voices { Voices { pitches: List.filled(count, none) } }
 
@@ -52,6 +60,10 @@ pub fn Voices.sound(edit self, tones: [Tone]) -> List<Command> {
     if slot is some(pitch) and has_pitch(tones, pitch) { @pitches[voice] == slot }
   }
 
+  claim if tones.size <= @pitches.size {
+    every tone in tones { @pitches.has(tone.pitch) }
+  }
+
   var commands = List<Command>()
   for voice in 0..@pitches.size {
     invariant obeyed(old @pitches, commands) == @pitches
@@ -62,7 +74,16 @@ pub fn Voices.sound(edit self, tones: [Tone]) -> List<Command> {
     }
   }
 
-  for tone in tones {
+  for at, tone in tones {
+    invariant is_each_pitch_once(@pitches)
+    invariant every slot in @pitches {
+      if slot is some(pitch) { has_pitch(tones, pitch) }
+    }
+
+    invariant if tones.size <= @pitches.size {
+      every done in tones[..at] { @pitches.has(done.pitch) }
+    }
+
     invariant obeyed(old @pitches, commands) == @pitches
 
     if @pitches.find(tone.pitch) is some(voice) {
@@ -72,6 +93,9 @@ pub fn Voices.sound(edit self, tones: [Tone]) -> List<Command> {
     } else if @pitches.find(none) is some(voice) {
       @pitches[voice] = tone.pitch
       commands.push(:start(u8(voice), tone.pitch, tone.velocity))
+    } else {
+      // Every voice has another of the tones, so there are more tones than voices.
+      proof pigeonhole(@pitches + [tone.pitch], slot => slot else 0, tones.map(each => each.pitch))
     }
   }
 
