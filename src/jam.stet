@@ -42,6 +42,17 @@ pub fn Jam.play(edit self, player: Int, gesture: Gesture) {
   claim every note in old @notes { note.player == player or @notes.has(note) }
   claim every note in @notes { note.player == player or (old @notes).has(note) }
 
+  // A start adds the newest note, and nothing is refused unless the player is at the limit.
+  claim if succeeds and gesture is :start(part, pitch, velocity) {
+    @last_strike > old @last_strike
+      and @notes.last() == Note { player, part, pitch, velocity, strike: @last_strike }
+  }
+
+  claim if fails {
+    gesture is :start(_, _, _)
+      and (old @notes).count(note => note.player == player) >= max_notes_per_player
+  }
+
   // A release lifts the key, and only a start counts as a strike.
   claim if gesture is :release(part, pitch) {
     every note in @notes {
