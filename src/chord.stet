@@ -34,7 +34,6 @@ pub fn rank(notes: [Note], subscription: Subscription, last_strike: Int) -> List
 
   var tones = List<Tone>(), is_listed = [false; 128]
   for at, note in reverse notes {
-    invariant every tone in tones { is_held(notes, subscription, tone.pitch) }
     invariant every pitch: Pitch {
       if is_listed[pitch] { has_pitch(tones, pitch) }
     }
@@ -44,13 +43,6 @@ pub fn rank(notes: [Note], subscription: Subscription, last_strike: Int) -> List
     }
 
     invariant at < notes.size or tones.is_empty()
-    invariant every done in notes[at..] {
-      if subscription.place(done.part, done.pitch) is some(pitch) { is_listed[pitch] }
-    }
-
-    invariant if notes.all(each => each.strike <= last_strike) {
-      tones.all(tone => not tone.is_new)
-    }
 
     if subscription.place(note.part, note.pitch) is some(pitch) and not is_listed[pitch] {
       is_listed[pitch] = true

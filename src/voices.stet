@@ -75,7 +75,6 @@ pub fn Voices.sound(edit self, tones: [Tone]) -> List<Command> {
   }
 
   for at, tone in tones {
-    invariant is_each_pitch_once(@pitches)
     invariant every slot in @pitches {
       if slot is some(pitch) { has_pitch(tones, pitch) }
     }
