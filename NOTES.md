@@ -13,3 +13,13 @@
 4. My box only plays notes that somebody holds on its parts, in its range, and at most moved by whole octaves.
 5. When my box runs short of voices, it keeps the melody and then the bass.
 6. A slow or broken client doesn't hold up anybody else's music.
+
+## Other rules
+- A box that joins in mid-chord starts with the notes that are held.
+- A box that falls more than about 128 changes behind skips to the present, and misses the notes that came and went. One that accepts no data for 5 seconds while the hub waits to write is disconnected.
+- To change its subscription, a box reconnects. A box that closes its sending side has left.
+- A key that's struck twice needs only one release. Releasing a key that isn't down, or repeating a pedal's position, does nothing.
+- A pedal holds only its own player's notes, on its own part. Those notes count toward the player's 256.
+- Notes that share a voice have the velocity of the newest, and a note that gets a voice back starts afresh.
+- A note that's struck during an arpeggio doesn't restart the beat, and waits for its turn unless it earns a steady voice. A step that's missed altogether isn't made up.
+- A client has 5 seconds to send its first frame, which can't be a heartbeat.
