@@ -294,3 +294,16 @@ test "a box that stops reading holds nobody up, and then catches up with nothing
     expect sounding_after(heard, 2) == [72]
   })
 }
+
+test "a box that reads nothing for five seconds is disconnected, and the jam goes on" {
+  set_time_limit(120s)
+  with_server(() => {
+    _ = send("stalled", subscribe(1))
+    _ = send("ann", keyboard + List.filled(9000, press(60) + lift(60)).join([]))
+    wait(7s)
+    expect write_bytes("stalled", [], 20ms).is_closed()
+
+    _ = send("bob", keyboard + press(64))
+    expect send("fresh", subscribe(1)) == welcome + on(0, 64)
+  })
+}

@@ -82,7 +82,10 @@ fn serve_box(edit connection: Connection, subscription: Subscription) {
   var box = SoundBox(subscription)
   connection.send(wire.welcome)
   feed_box(edit connection, edit box) catch e {
-    // If the box is past reaching this fails too, and the first failure is the one to report.
+    // A write may have stopped partway through a frame, and anything more would be misread.
+    if e is listener.EndReason(:aborted) { fail e }
+
+    // If the box is past reaching, this fails too, and the first failure is the one to report.
     as_cleanup(() => {
       connection.send(wire.commands(box.silence()))
       connection.flush()
