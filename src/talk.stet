@@ -16,6 +16,10 @@ const max_silence = 5s
 // A box hears from the hub at least this often, so it can tell a rest from a broken link.
 const heartbeat_interval = 1s
 
+// How long a box's input is left unread after each read. Without this, boxes that flood the hub
+// with heartbeats would keep it busy, and delay everybody's notes.
+const box_read_interval = 100ms
+
 pub const options: listener.Options = listener.Options {
   max_connections: 256,
   idle_timeout: max_silence,
@@ -99,6 +103,7 @@ fn serve_box(edit connection: Connection, subscription: Subscription) {
 // Sends the box its notes until the connection ends.
 fn feed_box(edit connection: Connection, edit box: SoundBox) {
   var followed: Int? = none, next_heartbeat = Clock.monotonic() + heartbeat_interval
+  var next_read = Clock.monotonic()
   loop {
     now = Clock.monotonic()
     var commands = List<Command>()
@@ -113,15 +118,38 @@ fn feed_box(edit connection: Connection, edit box: SoundBox) {
       next_heartbeat = now + heartbeat_interval
     }
 
+    connection.flush()  // `send` holds its bytes back while there's unread input.
     connection.mark_idle()
     if listener.is_draining() { fail listener.EndReason.draining }
-    event = connection.wait_for_input_or(
-      hub.jam_changed,
-      min(next_heartbeat, box.next_step() else next_heartbeat) - Clock.monotonic(),
-      () => shared_state.read(SharedHub, state => state.latest.number != followed),
-    )
-    if event is :input { skip_heartbeats(edit connection) }
+    next_send = min(next_heartbeat, box.next_step() else next_heartbeat)
+    wait_for_change(edit connection, followed, next_send, edit next_read)
   }
+}
+
+// Waits until there's a version after `followed`, or at most until the deadline. It also returns
+// when it has read from the box, which it doesn't do before `next_read`.
+fn wait_for_change(
+  edit connection: Connection,
+  followed: Int?,
+  deadline: MonotonicTime,
+  edit next_read: MonotonicTime,
+) {
+  now = Clock.monotonic()
+  if now < next_read and tasks.may_wait() {
+    // `connection.wait_for` wakes too late, so that a burst of notes would outrun the box.
+    _ = hub.jam_changed.wait_until(min(deadline, next_read) - now, () => is_behind(followed))
+    return
+  }
+
+  event = connection.wait_for_input_or(hub.jam_changed, deadline - now, () => is_behind(followed))
+  if event is :input {
+    skip_heartbeats(edit connection)
+    next_read = Clock.monotonic() + box_read_interval
+  }
+}
+
+fn is_behind(followed: Int?) -> Bool {
+  shared_state.read(SharedHub, state => state.latest.number != followed)
 }
 
 // A box may send nothing else, so its music never has to wait for the rest of a frame.

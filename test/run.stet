@@ -3,6 +3,8 @@
 import exec
 import net
 import settings
+import sockets { Sockets }
+import tasks
 
 const keyboard_count = 32
 const box_count = 224
@@ -48,17 +50,23 @@ fn join_keyboards(port: net.Port) -> List<Client> {
   List.filled_by(keyboard_count, _ => join(port, "\x01K"))
 }
 
-// Every keyboard sends a burst of very short notes at once, and a box has to get them all.
-fn check_bursts(port: net.Port, keyboards: [Client]) {
-  var box = join(port, [7, 'B', 255, 255, 0, 127, keyboard_count, 0])
+// Every keyboard sends a burst of very short notes at once, and each box has to get them all. The
+// hub waits in another way for a box that sends heartbeats.
+fn check_bursts(port: net.Port, keyboards: [Client], heartbeats: Size) {
+  hello: List<u8> = [7, 'B', 255, 255, 0, 127, keyboard_count, 0]
+  var boxes = List.filled_by(8, _ => join(port, hello + List.filled(heartbeats, u8(0))))
   for i, keyboard in keyboards {
     note: List<u8> = [4, 'N', 0, u8(i), 100, 3, 'R', 0, u8(i)]
     keyboard.socket.add(List.filled(200, note).join([]))
   }
 
+  tasks.each(edit boxes, (_, box) => box.await_short_notes(200 * keyboard_count))
+}
+
+fn Client.await_short_notes(edit self, count: Int) {
   var starts = 0, releases = 0
-  while releases < 200 * keyboard_count {
-    if box.next_frame()[0] == 'N' { starts += 1 } else { releases += 1 }
+  while releases < count {
+    if @next_frame()[0] == 'N' { starts += 1 } else { releases += 1 }
   }
 
   if starts != releases {
@@ -108,6 +116,48 @@ fn check_full_hub(port: net.Port, take keyboards: List<Client>) {
   }
 }
 
+// Returns the median time that a note takes to get from the keyboard to the box.
+fn time_notes(keyboard: Client, edit box: Client) -> Duration {
+  var times = List<Duration>()
+  for _ in 0..41 {
+    _ = tasks.sleep(7ms)
+    sent = Clock.monotonic()
+    keyboard.socket.add([4, 'N', 0, 60, 100, 3, 'R', 0, 60])
+    box.await_frame(['N', 0, 60, 100])
+    box.await_frame(['R', 0, 60])
+    times.push(Clock.monotonic() - sent)
+  }
+
+  times.sorted()[times.size / 2]
+}
+
+// Notes arrive about as soon when all the other boxes flood the hub with heartbeats as when they're
+// quiet. A simulation can't show that, since work takes no time there.
+fn check_heartbeat_flood(port: net.Port) {
+  var box = join(port, box_hello)
+  others = List.filled_by(box_count - 1, _ => join(port, [7, 'B', 0x80, 0, 0, 127, 2, 0]))
+  keyboard = join(port, "\x01K")
+  quiet = time_notes(keyboard, edit box)
+
+  heartbeats = List.filled(256 << 10, u8(0))
+  flooded = tasks.cancel_when(
+    () => {
+      // Filling the system's buffers keeps this script busy, so that isn't timed.
+      _ = tasks.sleep(500ms)
+      time_notes(keyboard, edit box)
+    },
+    () => tasks.each_index(others.size, i => {
+      // A small buffer keeps the flood from using up the system's memory for sockets.
+      _ = Sockets.set_option(others[i].socket, :send_buffer, :number(64 << 10))
+      while Net.write(others[i].socket, heartbeats) is :sent {}
+    }),
+  )
+
+  if flooded > quiet * 3 + 10ms {
+    panic("a note took {flooded} during a flood of heartbeats, and {quiet} before it")
+  }
+}
+
 fn main() {
   program = Env.get("PROGRAM") else panic("PROGRAM isn't set")
   port = settings.port("PORT") else panic("PORT isn't set")
@@ -117,9 +167,11 @@ fn main() {
   if Exec.stream(server, :output)?.next() is none { panic("the server didn't start") }
 
   keyboards = join_keyboards(port)
-  check_bursts(port, keyboards)
+  check_bursts(port, keyboards, heartbeats: 0)
+  check_bursts(port, keyboards, heartbeats: 60_000)
   hold_chords(port, keyboards)
   check_full_hub(port, keyboards)
+  check_heartbeat_flood(port)
 
   if exec.stop(server, :term, 10s) is not :exited(0) { panic("the server didn't stop cleanly") }
 }

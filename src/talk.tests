@@ -1,0 +1,107 @@
+// These tests serve connections on a fake network with no delays, where they can tell exactly when
+// a frame arrives. The scenes in main.tests only tell that to a tenth of a second.
+import fake_net { FakeNet, Network, new_fake_network, no_faults }
+import server/fakes { FakeSignal }
+
+const hub_port = 9000
+const shutdown_time = 3500ms
+
+with Network = new_fake_network(no_faults)
+with Net, LocalPort = FakeNet {}, Signal = FakeSignal { at_ms: shutdown_time.ms() }
+
+const keyboard: List<u8> = [1, 'K']
+
+// A one-voice box for all parts and pitches.
+fn subscribe(step_ms: u8 = 0) -> List<u8> { [7, 'B', 255, 255, 0, 127, 1, step_ms] }
+
+// A keyboard's frames for part 0 are the same as the hub's for voice 0.
+fn on(pitch: u8) -> List<u8> { [4, 'N', 0, pitch, 100] }
+
+fn off(pitch: u8) -> List<u8> { [3, 'R', 0, pitch] }
+
+fn heartbeats(count: Size) -> List<u8> { List.filled(count, u8(0)) }
+
+fn serve() {
+  with SharedHub = hub.new() {
+    expect listener.serve(
+      "127.0.0.1",
+      hub_port,
+      options,
+      _ => {},
+      connection => handle_connection(edit connection),
+      send_goodbye,
+    )
+  }
+}
+
+// The clients start after a second, when the hub is listening.
+fn with_hub<E>(clients: concurrent fn() fails E) {
+  _ = tasks.all(serve, () => {
+    _ = tasks.sleep(1s)
+    clients()
+  })
+}
+
+fn connect(hello: [u8]) -> net.Conn {
+  socket = net.connect("127.0.0.1", hub_port)
+  socket.add(hello)
+  socket
+}
+
+// Expects these bytes to arrive next, and returns how long they took.
+fn time_to_receive(socket: net.Conn, expected: [u8]) -> Duration {
+  start = Clock.monotonic()
+  var received = List<u8>()
+  while received.size < expected.size and socket.next() is some(more) { received.extend(more) }
+  expect received == expected
+  Clock.monotonic() - start
+}
+
+fn join(hello: [u8]) -> net.Conn {
+  socket = connect(hello)
+  expect time_to_receive(socket, [1, 'W']) == 0s
+  socket
+}
+
+test "a box's flood of heartbeats delays nobody's notes, not even its own" {
+  with_hub(() => {
+    boxes = [join(subscribe() + heartbeats(60_000)), join(subscribe())]
+    ann = join(keyboard)
+    for frame in [on(60), off(60), on(64), off(64)] {
+      _ = tasks.sleep(70ms)
+      ann.add(frame)
+      for box in boxes { expect time_to_receive(box, frame) == 0s }
+    }
+  })
+}
+
+test "a box's heartbeats don't slow its arpeggio" {
+  with_hub(() => {
+    _ann = join(keyboard + on(60) + on(64))
+    box = connect(subscribe(step_ms: 30) + heartbeats(each(0, 1, 60_000)))
+    expect time_to_receive(box, concat([[1, 'W'], on(64)])) == 0s
+    for _ in 0..4 {
+      expect time_to_receive(box, off(64) + on(60)) == 30ms
+      expect time_to_receive(box, off(60) + on(64)) == 30ms
+    }
+  })
+}
+
+test "the hub reads only 4 KB from a box in each tenth of a second" {
+  with_hub(() => {
+    box = join(subscribe())
+    box.add(heartbeats(5 * 4096) + on(60))
+    expect time_to_receive(box, [2, 'X', 1]) == 500ms
+  })
+}
+
+test "a shutdown releases the notes of a box that has just sent heartbeats" {
+  with_hub(() => {
+    box = join(subscribe())
+    _ann = join(keyboard + on(60))
+    expect time_to_receive(box, on(60) + heartbeats(2)) == 2s
+    _ = tasks.sleep(490ms)
+    box.add(heartbeats(each(1, 60_000)))
+    expect time_to_receive(box, off(60) + [2, 'X', 4]) <= 100ms
+  })
+}
