@@ -1,6 +1,7 @@
 fn hub_after(changes: Int) -> Hub {
   var hub = Hub {}, tx = Tx.for_test()
-  for _ in 0..changes { hub.play(edit tx, 0, :start(0, 60, 100)) }
+  player = hub.join() else panic("a new hub has room")
+  for _ in 0..changes { hub.play(edit tx, player, :start(0, 60, 100)) }
   hub
 }
 
@@ -10,4 +11,13 @@ test "a box gets each version in turn, unless it's too far behind" {
   expect hub.version_after(each(0, 70))?.number == 200
   expect hub.version_after(none)?.number == 200
   expect hub.version_after(200) is none
+}
+
+test "a version is the jam as it was then" {
+  var hub = Hub {}, tx = Tx.for_test()
+  ann = hub.join() else panic("a new hub has room")
+  hub.play(edit tx, ann, :start(0, 60, 100))
+  hub.play(edit tx, ann, :start(0, 64, 100))
+  hub.leave(edit tx, ann)
+  expect [0, 1, 2].map(number => hub.version_after(number)?.jam.notes.size) == [1, 2, 0]
 }

@@ -232,6 +232,20 @@ test "a player's notes are released however they leave, and nobody else's are" {
   })
 }
 
+test "a keyboard that takes a freed seat can't release anybody else's note" {
+  with_server(() => {
+    _ = send("box", subscribe(2))
+    _ = send("ann", keyboard)
+    _ = send("bob", keyboard + press(60))
+    close("ann")
+    wait(100ms)
+    _ = send("cy", keyboard + lift(60))
+    close("cy")
+    wait(100ms)
+    expect receive("box") == on(0, 60)
+  })
+}
+
 test "a box that only listens stays connected, and gets a heartbeat each second" {
   with_server(() => {
     expect send("box", subscribe(1)) == welcome

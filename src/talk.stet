@@ -3,7 +3,7 @@ import net
 import shared_state
 import tasks
 import server/listener { Connection }
-import ./hub { SharedHub }
+import ./hub { Hub, SharedHub, Version }
 import ./jam { Gesture, TooManyNotes }
 import ./sound_box { SoundBox }
 import ./subscription { Subscription }
@@ -31,6 +31,16 @@ pub const options: listener.Options = listener.Options {
 }
 
 pub fn handle_connection(edit connection: Connection) {
+  // A connection acts only for the player that it joined as, and that player always leaves.
+  claim before Hub.play(_, _, player, _) { Hub.join returned some(player) }
+  claim if succeeds or fails {
+    every id: Int {
+      not (Hub.leave(player: id) called) or take_player_id returned some(id)
+    }
+  }
+
+  claim after take_player_id returned some(player) { Hub.leave(player: player) called }
+
   {
     match read_request(edit connection) {
       :keyboard => serve_keyboard(edit connection)
@@ -52,6 +62,8 @@ fn read_request(edit connection: Connection) -> Request {
 // However a keyboard's connection ends, even in a panic, its Seat is dropped and the player leaves.
 unique type Seat { player: Int } cleanup leave(player)
 
+fn take_player_id() -> Int? { shared_state.change(SharedHub, (state, _) => state.join()) }
+
 fn leave(player: Int) {
   shared_state.change(SharedHub, (state, tx) => state.leave(edit tx, player))
 }
@@ -66,7 +78,7 @@ fn Seat.play(self, gesture: Gesture) {
 }
 
 fn serve_keyboard(edit connection: Connection) {
-  player = shared_state.change(SharedHub, (state, _) => state.join()) else fail Goodbye.full
+  player = take_player_id() else fail Goodbye.full
   seat = Seat { player }
   connection.send(wire.welcome)
   loop {
@@ -102,12 +114,19 @@ fn serve_box(edit connection: Connection, subscription: Subscription) {
 
 // Sends the box its notes until the connection ends.
 fn feed_box(edit connection: Connection, edit box: SoundBox) {
+  // The box follows what the hub gives it, and has caught up whenever it waits for more.
+  claim before SoundBox.follow(_, followed_jam, _) {
+    last next_version returned some(version) and identical(followed_jam, version.jam.value)
+  }
+
+  claim before wait_for_change(_, _, _, _) { last next_version returned none }
+
   var followed: Int? = none, next_heartbeat = Clock.monotonic() + heartbeat_interval
   var next_read = Clock.monotonic()
   loop {
     now = Clock.monotonic()
     var commands = List<Command>()
-    while shared_state.read(SharedHub, state => state.version_after(followed)) is some(version) {
+    while next_version(followed) is some(version) {
       followed = version.number
       commands.append(box.follow(version.jam.value, now))
     }
@@ -124,6 +143,10 @@ fn feed_box(edit connection: Connection, edit box: SoundBox) {
     next_send = min(next_heartbeat, box.next_step() else next_heartbeat)
     wait_for_change(edit connection, followed, next_send, edit next_read)
   }
+}
+
+fn next_version(followed: Int?) -> Version? {
+  shared_state.read(SharedHub, state => state.version_after(followed))
 }
 
 // Waits until there's a version after `followed`, or at most until the deadline. It also returns

@@ -54,7 +54,8 @@ fn join_keyboards(port: net.Port) -> List<Client> {
 // hub waits in another way for a box that sends heartbeats.
 fn check_bursts(port: net.Port, keyboards: [Client], heartbeats: Size) {
   hello: List<u8> = [7, 'B', 255, 255, 0, 127, keyboard_count, 0]
-  var boxes = List.filled_by(8, _ => join(port, hello + List.filled(heartbeats, u8(0))))
+  opening = hello + List.filled(heartbeats, u8(0))
+  var boxes = List.filled_by(8, _ => join(port, opening))
   for i, keyboard in keyboards {
     note: List<u8> = [4, 'N', 0, u8(i), 100, 3, 'R', 0, u8(i)]
     keyboard.socket.add(List.filled(200, note).join([]))
