@@ -18,6 +18,9 @@ pub type SoundBox {
 }
   // A box never has more sounding notes than it has voices.
   claim @voices.pitches.size == @subscription.voices
+  // An arpeggio runs just when the box has asked for them, and has more tones than voices.
+  claim (@turn is not none)
+    == (@subscription.arpeggio_step is not none and @tones.size > @subscription.voices)
 
 pub fn SoundBox.new(subscription: Subscription) -> SoundBox {
   claim result.subscription == subscription
@@ -60,8 +63,9 @@ pub fn SoundBox.follow(edit self, jam: Jam, now: MonotonicTime) -> List<Command>
 
   // A running arpeggio keeps its beat, or fast playing would stop it from ever moving on.
   count = @voices.count()
+  running = @turn
   @turn = if @subscription.arpeggio_step is some(step) and tones.size > count {
-    @turn else Turn { pitch: tones[count - 1].pitch, ends: now + step }
+    running else Turn { pitch: tones[count - 1].pitch, ends: now + step }
   } else {
     none
   }
@@ -69,7 +73,18 @@ pub fn SoundBox.follow(edit self, jam: Jam, now: MonotonicTime) -> List<Command>
   // Only a new note may take a voice from a pitch that's still held. A release can change the
   // ranking too, but acting on that could silence a pitch that another player holds.
   has_new_note = tones.any(tone => tone.is_new)
-  @voices.sound(if has_new_note { choose(tones, count, @turn?.pitch) } else { tones })
+  if not has_new_note { return @voices.sound(tones) }
+  @voices.sound(choose(tones, count, turn_holder(tones, @voices, running)))
+}
+
+// Returns the pitch that has the arpeggio's voice until its next step. That's the turn's own,
+// unless it has ended or earned a steady voice, and another is filling in.
+fn turn_holder(tones: [Tone], sounding: Voices, running: Turn?) -> Pitch? {
+  turn = try running
+  if tones.size <= sounding.count() { return none }
+  tones[sounding.count() - 1..]
+    .filter(tone => sounding.is_sounding(tone.pitch))
+    .min_by(tone => tone.pitch != turn.pitch)?.pitch
 }
 
 // When to call `step_arpeggio` next, or none if no arpeggio is running.

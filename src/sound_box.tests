@@ -150,3 +150,20 @@ test "a late step keeps the beat, and missed steps aren't made up" {
   stage.wait(1s)
   expect stage.box.next_step() == stage.now + 20ms
 }
+
+test "a new note waits for its turn, even if the turn's own note has been released" {
+  var stage = Stage(3, 20ms)
+  stage.press(ann, [72, 48, 60, 64, 67])
+  expect stage.lift(ann, 64) == [:release(2, 64), :start(2, 67, 100)]
+  expect stage.play(bob, :start(0, 62, 100)).is_empty()
+}
+
+test "a new note waits for its turn, even if the turn's own note has become the melody" {
+  var stage = Stage(2, 20ms)
+  stage.press(ann, [72, 55, 60, 64])
+  stage.wait(20ms)
+  stage.wait(20ms)
+  stage.lift(ann, 72)
+  expect stage.sounding() == [55, 64]
+  expect stage.play(bob, :start(0, 48, 100)).is_empty()
+}
