@@ -1,17 +1,26 @@
 // Ranks the notes that a box could play, so that it knows which to keep when voices run short.
-import ./jam { Note }
+import ./jam { Note, is_oldest_first }
 import ./music { Pitch, Tone }
 import ./subscription { Subscription }
-import ./voices { has_pitch }
+import ./voices { are_distinct, has_pitch }
 
 // Whether somebody holds a note that the box plays at this pitch.
 pub spec fn is_held(notes: [Note], subscription: Subscription, pitch: Pitch) -> Bool {
   any note in notes { subscription.place(note.part, note.pitch) == pitch }
 }
 
-// Whether the newest note was struck after `last_strike`, and is one that the box plays.
-pub spec fn is_just_struck(notes: [Note], subscription: Subscription, last_strike: Int) -> Bool {
-  notes.last() is some(note) and note.strike > last_strike and can_play(subscription, note)
+// Whether somebody holds a note that the box plays, and that was struck after `last_strike`.
+pub spec fn has_new_note(notes: [Note], subscription: Subscription, last_strike: Int) -> Bool {
+  any note in notes { note.strike > last_strike and can_play(subscription, note) }
+}
+
+// Whether the box has a note at `pitch` that's newer than all of its notes at `other`.
+spec fn is_newer(notes: [Note], subscription: Subscription, pitch: Pitch, other: Pitch) -> Bool {
+  any newest in notes {
+    subscription.place(newest.part, newest.pitch) == pitch and every note in notes {
+      if subscription.place(note.part, note.pitch) == other { note.strike < newest.strike }
+    }
+  }
 }
 
 spec fn can_play(subscription: Subscription, note: Note) -> Bool {
@@ -22,27 +31,46 @@ spec fn can_play(subscription: Subscription, note: Note) -> Bool {
 // from newest to oldest. Notes that land on one pitch become one tone, as loud as the newest.
 // A tone is new if it was struck after `last_strike`.
 pub fn rank(notes: [Note], subscription: Subscription, last_strike: Int) -> List<Tone> {
+  proved require is_oldest_first(notes)
   claim every tone in result { is_held(notes, subscription, tone.pitch) }
   claim every pitch: Pitch {
     if is_held(notes, subscription, pitch) { has_pitch(result, pitch) }
   }
 
-  claim if notes.all(note => note.strike <= last_strike) { result.all(tone => not tone.is_new) }
-  claim if is_just_struck(notes, subscription, last_strike) { result.any(tone => tone.is_new) }
+  claim result.any(tone => tone.is_new) == has_new_note(notes, subscription, last_strike)
   claim if melody(notes, subscription) is some(pitch) { has_pitch(result.first_items(1), pitch) }
   claim if bass(notes, subscription) is some(pitch) { has_pitch(result.first_items(2), pitch) }
+  claim are_distinct(result)
+  claim every later in 0..result.size {
+    every earlier in 0..later {
+      pitch = result[earlier].pitch
+      pitch == melody(notes, subscription)
+        or pitch == bass(notes, subscription)
+        or is_newer(notes, subscription, pitch, result[later].pitch)
+    }
+  }
 
   var tones = List<Tone>(), is_listed = [false; 128]
   for at, note in reverse notes {
-    invariant every pitch: Pitch {
-      if is_listed[pitch] { has_pitch(tones, pitch) }
+    invariant every pitch: Pitch { is_listed[pitch] == has_pitch(tones, pitch) }
+
+    invariant are_distinct(tones)
+    invariant every tone in tones { is_held(notes[at..], subscription, tone.pitch) }
+    invariant every done in notes[at..] {
+      if subscription.place(done.part, done.pitch) is some(pitch) { is_listed[pitch] }
     }
 
-    invariant if at < notes.size and is_just_struck(notes, subscription, last_strike) {
-      tones.size > 0 and tones[0].is_new
+    invariant every later in 0..tones.size {
+      every earlier in 0..later {
+        is_newer(notes, subscription, tones[earlier].pitch, tones[later].pitch)
+      }
     }
 
-    invariant at < notes.size or tones.is_empty()
+    invariant if tones.is_empty() {
+      every done in notes[at..] { not can_play(subscription, done) }
+    } else {
+      tones[0].is_new == has_new_note(notes, subscription, last_strike)
+    }
 
     if subscription.place(note.part, note.pitch) is some(pitch) and not is_listed[pitch] {
       is_listed[pitch] = true

@@ -42,13 +42,17 @@ pub type Jam {
 }
   // No note outlasts both its key and its pedal.
   claim every note in @notes { note.is_key_down or @pedals.has((note.player, note.part)) }
-  claim every note in @notes { note.strike <= @last_strike }
-  claim every later in 0..@notes.size {
-    every earlier in 0..later { @notes[earlier].strike < @notes[later].strike }
-  }
+  claim @last_strike >= 0 and every note in @notes { 1 <= note.strike <= @last_strike }
+  claim is_oldest_first(@notes)
   claim every player: Int {
     @notes.count(note => note.player == player) <= max_notes_per_player
   }
+
+pub spec fn is_oldest_first(notes: [Note]) -> Bool {
+  every later in 0..notes.size {
+    every earlier in 0..later { notes[earlier].strike < notes[later].strike }
+  }
+}
 
 pub fn Jam.new() -> Jam { Jam {} }
 

@@ -1,9 +1,9 @@
 // Chooses which of the jam's notes one box plays.
-import ./chord { is_held, is_just_struck }
+import ./chord { is_held, has_new_note }
 import ./jam { Jam }
 import ./music { Pitch, Tone }
 import ./subscription { Subscription }
-import ./voices { Command, Voices, has_pitch, obeyed }
+import ./voices { Command, Voices, are_distinct, has_pitch, is_filled_in_order, obeyed }
 
 // In an arpeggio all the voices but one hold the best-ranked tones, and the other tones take turns
 // on the voice that's left.
@@ -23,7 +23,7 @@ pub type SoundBox {
     == (@subscription.arpeggio_step is not none and @tones.size > @subscription.voices)
 
 pub fn SoundBox.new(subscription: Subscription) -> SoundBox {
-  claim result.subscription == subscription
+  claim result.subscription == subscription and result.last_strike == 0
   claim every slot in result.voices.pitches { slot is none }
 
   SoundBox { subscription, voices: Voices(subscription.voices) }
@@ -41,8 +41,15 @@ pub fn SoundBox.follow(edit self, jam: Jam, now: MonotonicTime) -> List<Command>
 
   claim every tone in @tones { is_held(jam.notes, @subscription, tone.pitch) }
 
-  // If nobody has struck a key, a pitch that anybody still holds stays on its voice.
-  claim if jam.last_strike == old @last_strike {
+  // No voice is silent while a note waits for one.
+  claim if @voices.pitches.has(none) {
+    every pitch: Pitch {
+      if is_held(jam.notes, @subscription, pitch) { @voices.pitches.has(pitch) }
+    }
+  }
+
+  // Unless there's a new note for this box, a pitch that anybody still holds stays on its voice.
+  claim if not has_new_note(jam.notes, @subscription, old @last_strike) {
     every voice, slot in old @voices.pitches {
       if slot is some(pitch) and is_held(jam.notes, @subscription, pitch) {
         @voices.pitches[voice] == slot
@@ -50,8 +57,15 @@ pub fn SoundBox.follow(edit self, jam: Jam, now: MonotonicTime) -> List<Command>
     }
   }
 
+  // Then the free voices go to the best of the notes that wait.
+  claim @tones.map(tone => tone.pitch)
+    == chord.rank(jam.notes, @subscription, old @last_strike).map(tone => tone.pitch)
+  claim if not has_new_note(jam.notes, @subscription, old @last_strike) {
+    is_filled_in_order(old @voices.pitches, @voices.pitches, @tones)
+  }
+
   // After a new note the melody sounds, and then the bass, on the voices that no arpeggio needs.
-  claim if is_just_struck(jam.notes, @subscription, old @last_strike) {
+  claim if has_new_note(jam.notes, @subscription, old @last_strike) {
     steady = Int(@subscription.voices) - if @subscription.arpeggio_step is none { 0 } else { 1 }
     (steady < 1 or @voices.pitches.has(chord.melody(jam.notes, @subscription)))
       and (steady < 2 or @voices.pitches.has(chord.bass(jam.notes, @subscription)))
@@ -72,8 +86,7 @@ pub fn SoundBox.follow(edit self, jam: Jam, now: MonotonicTime) -> List<Command>
 
   // Only a new note may take a voice from a pitch that's still held. A release can change the
   // ranking too, but acting on that could silence a pitch that another player holds.
-  has_new_note = tones.any(tone => tone.is_new)
-  if not has_new_note { return @voices.sound(tones) }
+  if not tones.any(tone => tone.is_new) { return @voices.sound(tones) }
   @voices.sound(choose(tones, count, turn_holder(tones, @voices, running)))
 }
 
@@ -119,6 +132,7 @@ pub fn SoundBox.step_arpeggio(edit self, now: MonotonicTime) -> List<Command> {
 fn choose(tones: [Tone], count: Size, turn: Pitch?) -> List<Tone> {
   require count >= 1
   claim every tone in result { tones.has(tone) }
+  claim if are_distinct(tones) { are_distinct(result) }
   claim result.size == min(count, tones.size)
   claim every at, tone in result { tone == tones[at] or (turn is not none and at == count - 1) }
 

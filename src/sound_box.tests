@@ -90,6 +90,15 @@ test "the melody's release doesn't silence another player's note that it was fol
   expect stage.sounding() == [61]
 }
 
+test "a strike on a part that the box doesn't play takes no voice from a held note" {
+  var stage = Stage(1)
+  stage.press(bob, [61, 67])
+  stage.press(ann, [73])
+  stage.lift(ann, 73)
+  expect stage.play(ann, :start(1, 72, 100)).is_empty()
+  expect stage.sounding() == [61]
+}
+
 test "under the pedal a falling tune is heard, over the bass that the pedal holds" {
   var stage = Stage(2)
   stage.play(ann, :pedal_down(0))

@@ -47,6 +47,17 @@ pub spec fn has_pitch(tones: [Tone], pitch: Pitch) -> Bool {
   any tone in tones { tone.pitch == pitch }
 }
 
+pub spec fn are_distinct(tones: [Tone]) -> Bool { tones.all_distinct(tone => tone.pitch) }
+
+// Whether each tone that has gained a voice left no earlier tone waiting.
+pub spec fn is_filled_in_order(before: [Pitch?], after: [Pitch?], tones: [Tone]) -> Bool {
+  every later in 0..tones.size {
+    if after.has(tones[later].pitch) and not before.has(tones[later].pitch) {
+      every earlier in 0..later { after.has(tones[earlier].pitch) }
+    }
+  }
+}
+
 // Releases each pitch that isn't among the tones, and gives the free voices to the tones in order.
 // A pitch that's already sounding stays on its voice. Returns the commands that tell the box so.
 pub fn Voices.sound(edit self, tones: [Tone]) -> List<Command> {
@@ -60,9 +71,12 @@ pub fn Voices.sound(edit self, tones: [Tone]) -> List<Command> {
     if slot is some(pitch) and has_pitch(tones, pitch) { @pitches[voice] == slot }
   }
 
-  claim if tones.size <= @pitches.size {
+  claim if tones.size <= @pitches.size or @pitches.has(none) {
     every tone in tones { @pitches.has(tone.pitch) }
   }
+
+  claim if are_distinct(tones) and tones.size >= @pitches.size { not @pitches.has(none) }
+  claim if are_distinct(tones) { is_filled_in_order(old @pitches, @pitches, tones) }
 
   var commands = List<Command>()
   for voice in 0..@pitches.size {
@@ -79,10 +93,15 @@ pub fn Voices.sound(edit self, tones: [Tone]) -> List<Command> {
       if slot is some(pitch) { has_pitch(tones, pitch) }
     }
 
-    invariant if tones.size <= @pitches.size {
+    invariant if tones.size <= @pitches.size or @pitches.has(none) {
       every done in tones[..at] { @pitches.has(done.pitch) }
     }
 
+    invariant every slot in @pitches {
+      if slot is some(pitch) { (old @pitches).has(slot) or has_pitch(tones[..at], pitch) }
+    }
+
+    invariant if are_distinct(tones) { is_filled_in_order(old @pitches, @pitches, tones) }
     invariant obeyed(old @pitches, commands) == @pitches
 
     if @pitches.find(tone.pitch) is some(voice) {
@@ -95,6 +114,14 @@ pub fn Voices.sound(edit self, tones: [Tone]) -> List<Command> {
     } else {
       // Every voice has another of the tones, so there are more tones than voices.
       proof pigeonhole(@pitches + [tone.pitch], slot => slot else 0, tones.map(each => each.pitch))
+    }
+  }
+
+  // If a voice is left over, every tone has one of the others, so there are fewer tones than
+  // voices.
+  proof {
+    if @pitches.find(none) is some(free) and are_distinct(tones) {
+      pigeonhole(tones, tone => tone.pitch, @pitches.without(free).map(slot => slot else 0))
     }
   }
 
