@@ -15,12 +15,23 @@ pub type SoundBox {
   tones: List<Tone> = [],  // all that the box could play, best first
   last_strike: Int = 0,    // the jam's latest strike when the box last followed it
   turn: Turn? = none,      // none unless an arpeggio is running
+  // the melody and the bass when the box last followed the jam
+  melody: ProofOnly<Pitch?> = proof_only(none),
+  bass: ProofOnly<Pitch?> = proof_only(none),
 }
   // A box never has more sounding notes than it has voices.
   claim @voices.pitches.size == @subscription.voices
   // An arpeggio runs just when the box has asked for them, and has more tones than voices.
   claim (@turn is not none)
     == (@subscription.arpeggio_step is not none and @tones.size > @subscription.voices)
+  // The melody and the bass are the first tones, and nothing but a tone sounds.
+  claim are_distinct(@tones)
+  claim @tones.is_empty() or (@melody is not none and @bass is not none)
+  claim if @melody is some(pitch) { has_pitch(@tones.first_items(1), pitch) }
+  claim if @bass is some(pitch) { has_pitch(@tones.first_items(2), pitch) }
+  claim every slot in @voices.pitches {
+    if slot is some(pitch) { has_pitch(@tones, pitch) }
+  }
 
 pub fn SoundBox.new(subscription: Subscription) -> SoundBox {
   claim result.subscription == subscription and result.last_strike == 0
@@ -33,6 +44,8 @@ pub fn SoundBox.new(subscription: Subscription) -> SoundBox {
 pub fn SoundBox.follow(edit self, jam: Jam, now: MonotonicTime) -> List<Command> {
   claim obeyed(old @voices.pitches, result) == @voices.pitches
   claim @subscription == old @subscription and @last_strike == jam.last_strike
+  claim @melody == chord.melody(jam.notes, @subscription)
+  claim @bass == chord.bass(jam.notes, @subscription)
 
   // Nothing is stuck: all that the box sounds, or may sound in an arpeggio, is held by somebody.
   claim every slot in @voices.pitches {
@@ -72,6 +85,8 @@ pub fn SoundBox.follow(edit self, jam: Jam, now: MonotonicTime) -> List<Command>
   }
 
   tones = chord.rank(jam.notes, @subscription, @last_strike)
+  @melody = proof_only(chord.melody(jam.notes, @subscription))
+  @bass = proof_only(chord.bass(jam.notes, @subscription))
   @last_strike = jam.last_strike
   @tones = tones.map(tone => Tone { ..tone, is_new: false })
 
@@ -107,9 +122,42 @@ pub fn SoundBox.next_step(self) -> MonotonicTime? { @turn?.ends }
 pub fn SoundBox.step_arpeggio(edit self, now: MonotonicTime) -> List<Command> {
   claim obeyed(old @voices.pitches, result) == @voices.pitches
   claim @subscription == old @subscription and @last_strike == old @last_strike
-  claim @tones == old @tones
+  claim @tones == old @tones and @melody == old @melody and @bass == old @bass
   claim every slot in @voices.pitches {
     if slot is some(pitch) { has_pitch(@tones, pitch) or (old @voices.pitches).has(slot) }
+  }
+
+  spec is_due = old @turn is some(running) and now >= running.ends
+  claim if not is_due { result.is_empty() and identical(self, old self) }
+
+  // A step leaves the melody sounding, and then the bass, on the voices that it doesn't need.
+  claim if is_due and @subscription.voices >= 2 {
+    @melody is some(pitch) and @voices.pitches.has(pitch)
+  }
+
+  claim if is_due and @subscription.voices >= 3 {
+    @bass is some(pitch) and @voices.pitches.has(pitch)
+  }
+
+  // A steady tone stays on its voice, and the tone whose turn has come is heard.
+  claim every voice, slot in old @voices.pitches {
+    if slot is some(pitch) and has_pitch(@tones.first_items(@subscription.voices - 1), pitch) {
+      @voices.pitches[voice] == slot
+    }
+  }
+
+  claim if is_due { @turn is some(begun) and @voices.pitches.has(begun.pitch) }
+
+  // No tone is passed over: the turn goes to the next one up, or from the highest to the lowest.
+  claim if is_due and old @turn is some(ended) and @turn is some(begun) {
+    rest = @tones[@subscription.voices - 1..]
+    has_pitch(rest, begun.pitch) and every tone in rest {
+      if tone.pitch > ended.pitch {
+        ended.pitch < begun.pitch <= tone.pitch
+      } else {
+        begun.pitch > ended.pitch or begun.pitch <= tone.pitch
+      }
+    }
   }
 
   turn = @turn else return []
