@@ -3,7 +3,7 @@ import ./chord { is_held, has_new_note }
 import ./jam { Jam }
 import ./music { Pitch, Tone }
 import ./subscription { Subscription }
-import ./voices { Command, Voices, are_distinct, has_pitch, is_filled_in_order, obeyed }
+import ./voices { Command, Voices, are_distinct, has_no_gap, has_pitch, is_filled_in_order, obeyed }
 
 // In an arpeggio all the voices but one hold the best-ranked tones, and the other tones take turns
 // on the voice that's left.
@@ -43,6 +43,7 @@ pub fn SoundBox.new(subscription: Subscription) -> SoundBox {
 // Returns the commands that bring the box up to date with the jam, however much has happened.
 pub fn SoundBox.follow(edit self, jam: Jam, now: MonotonicTime) -> List<Command> {
   claim obeyed(old @voices.pitches, result) == @voices.pitches
+  claim has_no_gap(result, @voices.pitches)
   claim @subscription == old @subscription and @last_strike == jam.last_strike
   claim @melody == chord.melody(jam.notes, @subscription)
   claim @bass == chord.bass(jam.notes, @subscription)
@@ -121,6 +122,7 @@ pub fn SoundBox.next_step(self) -> MonotonicTime? { @turn?.ends }
 // If a turn is over, gives the next one to the next pitch up, or after the highest to the lowest.
 pub fn SoundBox.step_arpeggio(edit self, now: MonotonicTime) -> List<Command> {
   claim obeyed(old @voices.pitches, result) == @voices.pitches
+  claim has_no_gap(result, @voices.pitches)
   claim @subscription == old @subscription and @last_strike == old @last_strike
   claim @tones == old @tones and @melody == old @melody and @bass == old @bass
   claim every slot in @voices.pitches {

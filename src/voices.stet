@@ -43,6 +43,13 @@ spec fn changed(pitches: [Pitch?], voice: u8, from: Pitch?, to: Pitch?) -> [Pitc
   pitches[..voice] + [to] + pitches[voice + 1..]
 }
 
+// Whether no pitch that ends up sounding was released on the way, which a listener would hear.
+pub spec fn has_no_gap(commands: [Command], after: [Pitch?]) -> Bool {
+  every command in commands {
+    if command is :release(_, pitch) { not after.has(pitch) }
+  }
+}
+
 pub spec fn has_pitch(tones: [Tone], pitch: Pitch) -> Bool {
   any tone in tones { tone.pitch == pitch }
 }
@@ -63,6 +70,7 @@ pub spec fn is_filled_in_order(before: [Pitch?], after: [Pitch?], tones: [Tone])
 pub fn Voices.sound(edit self, tones: [Tone]) -> List<Command> {
   claim @pitches.size == old @pitches.size
   claim obeyed(old @pitches, result) == @pitches
+  claim has_no_gap(result, @pitches)
   claim every slot in @pitches {
     if slot is some(pitch) { has_pitch(tones, pitch) }
   }
@@ -80,6 +88,10 @@ pub fn Voices.sound(edit self, tones: [Tone]) -> List<Command> {
 
   var commands = List<Command>()
   for voice in 0..@pitches.size {
+    invariant every command in commands {
+      if command is :release(_, pitch) { not has_pitch(tones, pitch) }
+    }
+
     invariant obeyed(old @pitches, commands) == @pitches
 
     if @pitches[voice] is some(pitch) and not tones.any(tone => tone.pitch == pitch) {
@@ -89,6 +101,10 @@ pub fn Voices.sound(edit self, tones: [Tone]) -> List<Command> {
   }
 
   for at, tone in tones {
+    invariant every command in commands {
+      if command is :release(_, pitch) { not has_pitch(tones, pitch) }
+    }
+
     invariant every slot in @pitches {
       if slot is some(pitch) { has_pitch(tones, pitch) }
     }
