@@ -53,6 +53,14 @@ pub fn handle_connection(edit connection: Connection) {
 }
 
 fn read_request(edit connection: Connection) -> Request {
+  // It takes exactly one frame, however the client's bytes were split up.
+  claim if succeeds {
+    start = old connection.consumed.size
+    start < connection.consumed.size
+      and connection.consumed.size == start + 1 + connection.consumed[start]
+      and wire.spells(connection.consumed[start + 1..], result)
+  }
+
   connection.mark_idle()
   size = connection.read_exact(1)[0]
   if size > wire.max_body_size { fail Goodbye.bad_frame }

@@ -7,3 +7,26 @@ test "any bytes are either refused or are a request of the right size" (
     expect (letter, fields.size) is ('K', 0) | ('B', 6) | ('N', 3) | ('R', 2) | ('P', 2)
   }
 }
+
+test "a keyboard's fields come out as they were sent" (
+  part: Part,
+  pitch: Pitch,
+  velocity: Velocity,
+) {
+  expect parse_request(['N', part, pitch, velocity]) == :play(:start(part, pitch, velocity))
+  expect parse_request(['N', part, pitch, 0]) == :play(:release(part, pitch))
+  expect parse_request(['R', part, pitch]) == :play(:release(part, pitch))
+  expect parse_request(['P', part, 1]) == :play(:pedal_down(part))
+  expect parse_request(['P', part, 0]) == :play(:pedal_up(part))
+}
+
+test "a box's fields come out as they were sent" (
+  parts: u16,
+  range: PitchRange,
+  voices: VoiceCount,
+  step_ms: u8,
+) {
+  body = concat([['B'], parts.be_bytes(), [range.low, range.high, voices, step_ms]])
+  arpeggio_step: Duration? = if step_ms > 0 { 1ms * step_ms } else { none }
+  expect parse_request(body) == :box(Subscription { parts, range, voices, arpeggio_step })
+}
