@@ -2,7 +2,7 @@
 // calls none of the hub's code.
 import random
 import ./jam { Jam }
-import ./music { Part, Pitch }
+import ./music { Part, Pitch, Velocity }
 import ./sound_box { SoundBox }
 import ./subscription { PitchRange, Subscription }
 import ./voices { Command, VoiceCount }
@@ -12,7 +12,9 @@ const pitches: List<Int> = [36, 48, 52, 57, 60, 64, 67, 72, 76, 93]
 const ranges: List<(Int, Int)> = [(0, 127), (48, 72), (60, 71), (60, 67)]
 
 data Key { player: Int, part: Int, pitch: Int }
-data Held { key: Key, is_down: Bool }
+
+// A note is new until the box has followed the jam.
+data Held { key: Key, velocity: Int, is_down: Bool = true, is_new: Bool = true }
 
 type Model { low: Int, high: Int, held: List<Held> = [], pedals: List<(Int, Int)> = [] }
 
@@ -43,6 +45,10 @@ fn Model.ranking(self) -> List<Int> {
   ranking
 }
 
+fn Model.newest_at(self, pitch: Int) -> Held {
+  @held.last_where(note => @place(note.key) == pitch) else panic("nobody holds this pitch")
+}
+
 // A synthesizer that objects to any command that makes no sense.
 type Synth { voices: List<Int?> }
 
@@ -64,15 +70,34 @@ fn Synth.obey(edit self, commands: [Command]) {
 
 fn Synth.sounding(self) -> List<Int> { @voices.filter_map(pitch => pitch).sorted() }
 
-// Has a random player do the same random thing in both. Returns the key if one was struck.
-fn take_step(edit rng: random.Rng, edit jam: Jam, edit model: Model) -> Key? {
+// Obeys the commands, and expects one attack for each pitch that has gained a voice or been struck
+// again, as loud as its newest note, and a release only for a pitch that has lost its voice.
+fn Synth.hear(edit self, commands: [Command], model: Model) {
+  before = @sounding()
+  @obey(commands)
+  after = @sounding()
+
+  var attacks = List<(Int, Int)>()
+  for command in commands {
+    match command {
+      :start(_, pitch, velocity) | :restrike(_, pitch, velocity) => attacks.push((pitch, velocity))
+      :release(_, pitch) => { expect not after.has(pitch) }
+    }
+  }
+
+  struck = after.filter(pitch => not before.has(pitch) or model.newest_at(pitch).is_new)
+  expect attacks.sorted() == struck.map(pitch => (pitch, model.newest_at(pitch).velocity))
+}
+
+// Has a random player do the same random thing in both.
+fn take_step(edit rng: random.Rng, edit jam: Jam, edit model: Model) {
   key = Key { player: rng.below(3), part: rng.below(3), pitch: pitches[rng.below(pitches.size)] }
   match rng.below(20) {
     0..=6 => {
-      jam.play(key.player, :start(Part(key.part), Pitch(key.pitch), 100))
+      velocity = 1 + rng.below(127)
+      jam.play(key.player, :start(Part(key.part), Pitch(key.pitch), Velocity(velocity)))
       model.held.retain(note => note.key != key)
-      model.held.push(Held { key, is_down: true })
-      return key
+      model.held.push(Held { key, velocity })
     }
     7..=14 => {
       lifted = rng.choice(model.held.map(note => note.key) + [key]) else key
@@ -97,10 +122,17 @@ fn take_step(edit rng: random.Rng, edit jam: Jam, edit model: Model) -> Key? {
   }
 
   model.drop_unheld()
-  none
 }
 
-test "a box follows the rules through a random jam" (seed: u64, wants_arpeggios: Bool) {
+// How many changes a box may miss before it first follows the jam, and each time after that.
+table Pace    | first_missed: Int | later_missed: Int {
+  follows_all | 0                 | 0
+  joins_late  | 60                | 0
+  skips_a_few | 3                 | 3
+  skips_many  | 30                | 30
+}
+
+test "a box follows the rules through a random jam" (seed: u64, wants_arpeggios: Bool, pace: Pace) {
   var rng = random.new(seed)
   (low, high) = ranges[rng.below(ranges.size)]
   count = 1 + rng.below(4)
@@ -114,10 +146,15 @@ test "a box follows the rules through a random jam" (seed: u64, wants_arpeggios:
   var jam = Jam(), model = Model { low, high }, synth = Synth { voices: List.filled(count, none) }
   var now = Clock.monotonic()
 
-  for _ in 0..80 {
+  for round in 0..80 {
     before = synth.sounding()
-    struck = take_step(edit rng, edit jam, edit model)
-    synth.obey(box.follow(jam, now))
+    had_arpeggio = wants_arpeggios and model.ranking().size > count
+    missed = rng.below(1 + if round == 0 { pace.first_missed } else { pace.later_missed })
+    for _ in 0..=missed { take_step(edit rng, edit jam, edit model) }
+
+    synth.hear(box.follow(jam, now), model)
+    has_new_note = model.held.any(note => note.is_new and model.place(note.key) is not none)
+    for edit note in model.held { note.is_new = false }
     ranking = model.ranking()
     sounding = synth.sounding()
 
@@ -126,23 +163,34 @@ test "a box follows the rules through a random jam" (seed: u64, wants_arpeggios:
     expect sounding.size == min(count, ranking.size)
 
     steady = ranking.first_items(if wants_arpeggios { count - 1 } else { count })
-    if struck is some(key) and model.place(key) is not none {
+    kept = before.filter(pitch => ranking.has(pitch))
+    if has_new_note {
       expect steady.all(pitch => sounding.has(pitch))
+
+      // Nothing takes an arpeggio's voice in mid-turn, except to be steady.
+      if had_arpeggio and kept.any(pitch => not steady.has(pitch)) and ranking.size > count {
+        expect sounding.all(pitch => steady.has(pitch) or kept.has(pitch))
+      }
     } else {
-      expect before.all(pitch => sounding.has(pitch) or not ranking.has(pitch))
+      // What's still held goes on, and the free voices go to the best notes that wait.
+      waiting = ranking.filter(pitch => not kept.has(pitch))
+      expect sounding == (kept + waiting).first_items(count).sorted()
     }
 
-    // One round of an arpeggio plays every pitch.
+    // One round of an arpeggio plays every pitch, from low to high.
     if wants_arpeggios and ranking.size > count and rng.below(2) == 0 {
-      var heard = Set<Int>()
+      var heard = Set<Int>(), turns = List<Int>()
       for _ in steady.size..ranking.size {
         now += 10ms
-        synth.obey(box.step_arpeggio(now))
+        synth.hear(box.step_arpeggio(now), model)
         expect steady.all(pitch => synth.sounding().has(pitch))
         heard.extend(synth.sounding())
+        turns.extend(synth.sounding().filter(pitch => not steady.has(pitch)))
       }
 
       expect heard == Set.of(ranking)
+      lowest = turns.find_min_by(pitch => pitch) else panic("no pitch had a turn")
+      expect (turns[lowest..] + turns[..lowest]).is_sorted()
     }
   }
 
