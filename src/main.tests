@@ -113,6 +113,43 @@ test "heartbeats keep a keyboard connected, and five seconds of silence end it" 
   })
 }
 
+test "a client has five seconds to send its first frame" {
+  with_server(() => {
+    expect send("ann", each("", "\x07B")).is_empty()
+    wait(4500ms)
+    expect receive("ann").is_empty()
+    wait(500ms)
+    expect receive("ann") == silent
+  })
+}
+
+test "a keyboard that takes over five seconds on one frame loses its notes" {
+  with_server(() => {
+    _ = send("box", subscribe(1))
+    _ = send("ann", keyboard + press(60))
+    for byte in press(64)[..3] {
+      _ = send("ann", [byte])
+      wait(2s)
+    }
+
+    expect receive("box") == on(0, 60) + off(0, 60)
+  })
+}
+
+test "a keyboard stays connected though each of its packets ends in mid-frame" {
+  with_server(() => {
+    _ = send("box", subscribe(1))
+    frame = lift(64)
+    _ = send("ann", keyboard + press(60) + frame[..2])
+    for _ in 0..8 {
+      wait(2s)
+      expect send("ann", frame[2..] + frame[..2]).is_empty()
+    }
+
+    expect receive("box") == on(0, 60)
+  })
+}
+
 test "of keyboards that join at once, only 32 get a seat, and one that leaves frees its seat" {
   with_server(() => {
     replies = tasks.map_index(34, i => send("player-{i}", keyboard))

@@ -176,3 +176,9 @@ test "a new note waits for its turn, even if the turn's own note has become the 
   expect stage.sounding() == [55, 64]
   expect stage.play(bob, :start(0, 48, 100)).is_empty()
 }
+
+test "a new melody takes the old one's voice, and not the turn's" {
+  var stage = Stage(2, 20ms)
+  stage.press(ann, [67, 48, 60])
+  expect stage.play(bob, :start(0, 72, 100)) == [:release(0, 67), :start(0, 72, 100)]
+}

@@ -105,3 +105,37 @@ test "a shutdown releases the notes of a box that has just sent heartbeats" {
     expect time_to_receive(box, off(60) + [2, 'X', 4]) <= 100ms
   })
 }
+
+test "a box's notes are released if its task is canceled just after a heartbeat" {
+  _ = tasks.all(
+    () => tasks.within(1050ms, serve),
+    () => {
+      _ = tasks.sleep(1s)
+      box = join(subscribe() + heartbeats(1))
+      _ann = join(keyboard + on(60))
+      expect time_to_receive(box, on(60)) == 0s
+      expect box.next() is some(bytes) and bytes.starts_with(off(60))
+    },
+  )
+}
+
+test "a box that closes its sending side has its notes released, and is disconnected" {
+  with_hub(() => {
+    box = join(subscribe())
+    _ann = join(keyboard + on(60))
+    expect time_to_receive(box, on(60)) == 0s
+    _ = Net.shutdown(box)
+    expect time_to_receive(box, off(60)) == 0s
+    expect box.next() is none
+  })
+}
+
+test "a player's notes are released at once if their connection is reset" {
+  with_hub(() => {
+    box = join(subscribe())
+    ann = join(keyboard + on(60))
+    expect time_to_receive(box, on(60)) == 0s
+    Network.snap_one(ann.id())
+    expect time_to_receive(box, off(60)) == 0s
+  })
+}
