@@ -42,6 +42,7 @@ pub fn SoundBox.new(subscription: Subscription) -> SoundBox {
 
 // Returns the commands that bring the box up to date with the jam, however much has happened.
 pub fn SoundBox.follow(edit self, jam: Jam, now: MonotonicTime) -> List<Command> {
+  claim never panics
   claim obeyed(old @voices.pitches, result) == @voices.pitches
   claim has_no_gap(result, @voices.pitches)
   claim @subscription == old @subscription and @last_strike == jam.last_strike
@@ -121,6 +122,7 @@ pub fn SoundBox.next_step(self) -> MonotonicTime? { @turn?.ends }
 
 // If a turn is over, gives the next one to the next pitch up, or after the highest to the lowest.
 pub fn SoundBox.step_arpeggio(edit self, now: MonotonicTime) -> List<Command> {
+  claim never panics
   claim obeyed(old @voices.pitches, result) == @voices.pitches
   claim has_no_gap(result, @voices.pitches)
   claim @subscription == old @subscription and @last_strike == old @last_strike
@@ -196,6 +198,7 @@ fn choose(tones: [Tone], count: Size, turn: Pitch?) -> List<Tone> {
 
 // Returns the commands that release everything, for when the box is about to be disconnected.
 pub fn SoundBox.silence(edit self) -> List<Command> {
+  claim never panics
   claim obeyed(old @voices.pitches, result) == @voices.pitches
   claim every slot in @voices.pitches { slot is none }
 
