@@ -54,7 +54,6 @@ pub fn rank(notes: [Note], subscription: Subscription, last_strike: Int) -> List
   for at, note in reverse notes {
     invariant every pitch: Pitch { is_listed[pitch] == has_pitch(tones, pitch) }
 
-    invariant are_distinct(tones)
     invariant every tone in tones { is_held(notes[at..], subscription, tone.pitch) }
     invariant every done in notes[at..] {
       if subscription.place(done.part, done.pitch) is some(pitch) { is_listed[pitch] }

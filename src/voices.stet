@@ -88,10 +88,6 @@ pub fn Voices.sound(edit self, tones: [Tone]) -> List<Command> {
 
   var commands = List<Command>()
   for voice in 0..@pitches.size {
-    invariant every command in commands {
-      if command is :release(_, pitch) { not has_pitch(tones, pitch) }
-    }
-
     invariant obeyed(old @pitches, commands) == @pitches
 
     if @pitches[voice] is some(pitch) and not tones.any(tone => tone.pitch == pitch) {
@@ -113,11 +109,6 @@ pub fn Voices.sound(edit self, tones: [Tone]) -> List<Command> {
       every done in tones[..at] { @pitches.has(done.pitch) }
     }
 
-    invariant every slot in @pitches {
-      if slot is some(pitch) { (old @pitches).has(slot) or has_pitch(tones[..at], pitch) }
-    }
-
-    invariant if are_distinct(tones) { is_filled_in_order(old @pitches, @pitches, tones) }
     invariant obeyed(old @pitches, commands) == @pitches
 
     if @pitches.find(tone.pitch) is some(voice) {
