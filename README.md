@@ -50,14 +50,39 @@ A frame is one byte that gives the size of its body, and then the body: an ASCII
 The hub takes 256 connections, of which 32 may be keyboards, and each keyboard may hold 256 notes. On loopback, with 7 keyboards and 13 boxes, a note took under 0.1 ms to reach a box. At all the limits it took about 7 ms, or 0.3 s with every keyboard sending flat out, in 36 MB of memory.
 
 ## What's proved
-These hold for every input to the code that keeps the notes and chooses a box's commands, whenever it returns.
-- A box that obeys its commands never has more sounding notes than voices. No command starts a busy voice, or names a voice that the box doesn't have.
-- Once a box has caught up with the jam, each pitch that it sounds or has in its arpeggio is a note that somebody holds on one of its parts, moved into its range by the fewest octaves.
+Each of these holds for every input to the code that it's about, whenever that code returns.
+
+**Frames**
+- Each frame that the hub accepts is read whole, and means what the table above says. The parser accepts every frame in that table, and no other.
+- A box's `N`, `R` and `A` commands are encoded as the table says.
+
+**Held notes**
+- A start or a release changes no note but that player's own, on that part and pitch. A start is refused only if its player holds 256 notes, and then it changes nothing.
+- A pedal moves only when its own player moves it or leaves. While it's down it keeps their released notes on its part, and lifting it ends just those.
 - No note is held once its key and its pedal are both up, or once its player has left. Nothing that one player does changes which notes another holds.
-- If nobody has struck a key, catching up leaves each pitch that anybody still holds on its voice. So a release, a pedal or a disconnect never silences it.
-- When the latest thing played is a new note that the box can play, the melody then sounds, and with two voices so does the bass. A box that asks for arpeggios needs one more voice for each.
+
+**Keyboards and boxes**
+- A keyboard gets a player number that no other has, unless 32 have joined. Its connection plays only as that player, and that player leaves when the hub ends the connection.
+- Each change makes a new version of the jam, which never changes afterward. A box that asks for the version after its own gets it, or gets the latest if it's new or over 129 behind. A box has asked until there were no more, each time that it waits for a change.
+
+**What a box plays.** A *new note* here is one that the box can play, that's still held, and that was struck since the box last caught up. To a box that has just joined, all of its held notes are new.
+- A box that obeys its commands never has more sounding notes than voices. No command starts a busy voice, or names a voice that the box doesn't have.
+- Once a box has caught up with the jam, each pitch that it sounds or has in its arpeggio is a note that somebody holds on one of its parts, moved into its range by the fewest octaves. No voice is then silent while such a note waits.
+- If there's no new note, catching up leaves each pitch that anybody still holds on its voice, and sends no release for it. So a release, a pedal, a disconnect or a strike on another part never silences it. Free voices go to the waiting notes in order: the melody, the bass, and then the newest.
+- If there is a new note, the melody then sounds, and with two voices so does the bass. A box that asks for arpeggios needs one more voice for each.
+- After an arpeggio's step, the melody sounds if the box has two voices, and the bass too if it has three. Of the pitches that take turns, the next one up sounds, or the lowest after the highest.
+- Choosing a box's commands never panics.
 
 ## What's only tested
-- That frames are read and written correctly, that every way of disconnecting makes a player leave, and that every box does catch up, even after it has stalled, without holding up the others. These run the real server on a simulated network, and test/run.stet runs it at its limits on real sockets.
-- That the pedal sustains notes, the order of the notes after the melody and the bass, that no voice is left idle, and that an arpeggio reaches every pitch. Random jams are compared with a separate model for these.
-- New attacks, velocities, and the timing of arpeggios and heartbeats.
+The proofs stop at the socket and the clock. These are tested on a simulated network, and test/run.stet runs the hub at its limits on real sockets.
+- That the hub notices each way of disconnecting or falling silent, and plays each gesture that it has read.
+- That a box is woken by each change, asks for the right version, and is sent all the commands that were chosen for it, even after it has stalled. Also that its notes are released before a goodbye.
+- That a box that stalls, or floods the hub with heartbeats, holds nobody up. On real sockets, notes are timed while 223 boxes flood.
+- The welcome and the goodbyes, and the timing of arpeggios and heartbeats.
+
+Random jams are compared with a separate model for these, with boxes that follow every change, join late or skip changes.
+- Which notes besides the melody and the bass sound after a new note, and that a new note waits for its turn in an arpeggio.
+- New attacks, and their velocities.
+
+## What's checked at run time
+Each gesture is checked to come from a player who has joined and not left. If a bug broke that, it would end only that keyboard's connection.
