@@ -165,9 +165,10 @@ fn wait_for_change(
   deadline: MonotonicTime,
   edit next_read: MonotonicTime,
 ) {
+  // `connection.wait_for` and `tasks.may_wait` can both resume so late that a burst of notes would
+  // outrun the box.
   now = Clock.monotonic()
-  if now < next_read and tasks.may_wait() {
-    // `connection.wait_for` wakes too late, so that a burst of notes would outrun the box.
+  if now < next_read and not tasks.is_canceled() {
     _ = hub.jam_changed.wait_until(min(deadline, next_read) - now, () => is_behind(followed))
     return
   }
@@ -185,7 +186,11 @@ fn is_behind(followed: Int?) -> Bool {
 
 // A box may send nothing else, so its music never has to wait for the rest of a frame.
 fn skip_heartbeats(edit connection: Connection) {
-  if connection.read_some(4096).any(size => size != 0) { fail Goodbye.bad_frame }
+  // `read_some` may give up the task's turn, and a burst of notes could then outrun the box.
+  if connection.buffered_size() == 0 { connection.fill_buffer() }
+  count = min(connection.buffered_size(), 4096)
+  if connection.buffered()[..count].any(size => size != 0) { fail Goodbye.bad_frame }
+  connection.skip(count)
 }
 
 // The listener calls this whenever a connection ends, unless handle_connection returned normally.
