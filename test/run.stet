@@ -75,6 +75,57 @@ fn Client.await_short_notes(edit self, count: Int) {
   }
 }
 
+// Joins as a box that has little room for what it hasn't read, like a microcontroller.
+fn join_small_box(port: net.Port, hello: [u8]) -> Client {
+  :ok(socket) = Sockets.open(:ipv4) else panic("a socket didn't open")
+  if Sockets.set_option(socket, :receive_buffer, :number(1024)) is not :done
+      or Sockets.connect(socket, "127.0.0.1", port) is not :connected {
+    panic("a small box didn't connect")
+  }
+
+  socket.add(hello)
+  var box = Client { socket }
+  box.await_frame("W")
+  box
+}
+
+// Two boxes stop reading, one during short notes and one during an arpeggio. When they read again,
+// the present isn't far off. That depends on the system's buffers, so it needs real sockets.
+fn check_backlogs(port: net.Port, keyboards: [Client]) {
+  var boxes = [
+    join_small_box(port, [7, 'B', 0, 0b001, 0, 127, 1, 0]),
+    join_small_box(port, [7, 'B', 0, 0b010, 0, 127, 1, 1]),
+  ]
+  var watcher = join(port, [7, 'B', 0, 0b100, 0, 127, 1, 0])
+  note: List<u8> = [4, 'N', 0, 60, 100, 3, 'R', 0, 60]
+
+  keyboard = keyboards[0]
+  keyboard.socket.add([4, 'N', 1, 60, 100, 4, 'N', 1, 64, 100])
+  for _ in 0..40 {
+    keyboard.socket.add(List.filled(50, note).join([]))
+    for other in keyboards { other.socket.add([0]) }
+    _ = tasks.sleep(50ms)
+  }
+
+  keyboard.socket.add([3, 'R', 1, 60, 3, 'R', 1, 64])
+  for part in [u8(0), 1, 2] { keyboard.socket.add([4, 'N', part, 72, 100]) }
+  watcher.await_frame(['N', 0, 72, 100])
+
+  for edit box in boxes {
+    var stale = 0
+    while box.next_frame() != ['N', 0, 72, 100] { stale += 1 }
+
+    // A command takes 4 or 5 bytes, so this allows for the box's own 2 KB and as much in the hub.
+    if stale > 1000 {
+      panic("a box that fell behind got {stale} old commands before a new one")
+    }
+  }
+
+  for part in [u8(0), 1, 2] { keyboard.socket.add([3, 'R', part, 72]) }
+  for edit box in boxes { box.await_frame(['R', 0, 72]) }
+  watcher.await_frame(['R', 0, 72])
+}
+
 // Has every keyboard hold 255 notes, from pitch 1 to pitch 126, and waits until the hub has them.
 fn hold_chords(port: net.Port, keyboards: [Client]) {
   var watcher = join(port, [7, 'B', 0x80, 0, 0, 127, keyboard_count, 0])
@@ -170,6 +221,7 @@ fn main() {
   keyboards = join_keyboards(port)
   check_bursts(port, keyboards, heartbeats: 0)
   check_bursts(port, keyboards, heartbeats: 60_000)
+  check_backlogs(port, keyboards)
   hold_chords(port, keyboards)
   check_full_hub(port, keyboards)
   check_heartbeat_flood(port)
