@@ -47,6 +47,8 @@ A frame is one byte that gives the size of its body, and then the body: an ASCII
 
 **A box has to silence itself if its connection breaks,** since the hub can't reach it then. The hub sends it something at least once a second, so a few seconds of nothing also mean a broken link. A box needn't send anything after `B`, and may send only heartbeats. Before any goodbye, the hub releases the box's notes.
 
+**A slow box should keep its receive buffer small,** a kilobyte or two. When it can't keep up, the hub skips notes to bring it back to the present, but can't take back what the box has already received.
+
 The hub takes 256 connections, of which 32 may be keyboards, and each keyboard may hold 256 notes. On loopback, with 7 keyboards and 13 boxes, a note took under 0.1 ms to reach a box. At all the limits it took about 7 ms, or 0.3 s with every keyboard sending flat out, in 36 MB of memory.
 
 ## What's proved
@@ -77,6 +79,7 @@ Each of these holds for every input to the code that it's about, whenever that c
 The proofs stop at the socket and the clock. These are tested on a simulated network, and test/run.stet runs the hub at its limits on real sockets.
 - That the hub notices each way of disconnecting or falling silent, and plays each gesture that it has read.
 - That a box is woken by each change, asks for the right version, and is sent all the commands that were chosen for it, even after it has stalled. Also that its notes are released before a goodbye.
+- That a box that has fallen behind skips to the present, on real sockets too.
 - That a box that stalls, or floods the hub with heartbeats, holds nobody up. On real sockets, notes are timed while 223 boxes flood.
 - The welcome and the goodbyes, and the timing of arpeggios and heartbeats.
 

@@ -1,6 +1,7 @@
 // Handles one connection, from its first frame to its goodbye.
 import net
 import shared_state
+import sockets { Sockets }
 import tasks
 import server/listener { Connection }
 import ./hub { Hub, SharedHub, Version }
@@ -19,6 +20,10 @@ const heartbeat_interval = 1s
 // How long a box's input is left unread after each read. Without this, boxes that flood the hub
 // with heartbeats would keep it busy, and delay everybody's notes.
 const box_read_interval = 100ms
+
+// A box skips to the present only while a write to it waits. Left alone, the system would take
+// minutes of notes for a slow box before one did.
+const max_unsent_bytes = 512
 
 pub const options: listener.Options = listener.Options {
   max_connections: 256,
@@ -103,6 +108,9 @@ fn serve_keyboard(edit connection: Connection) {
 }
 
 fn serve_box(edit connection: Connection, subscription: Subscription) {
+  // On a system that lacks this option, a slow box is still served, though it lags further.
+  _ = Sockets.set_option(connection.socket, :unsent_limit, :number(max_unsent_bytes))
+
   var box = SoundBox(subscription)
   connection.send(wire.welcome)
   feed_box(edit connection, edit box) catch e {

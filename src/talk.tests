@@ -1,13 +1,16 @@
 // These tests serve connections on a fake network with no delays, where they can tell exactly when
 // a frame arrives. The scenes in main.tests only tell that to a tenth of a second.
-import fake_net { FakeNet, Network, new_fake_network, no_faults }
+import fake_net { FakeNet, FakeSockets, Network, new_fake_network, no_faults }
 import server/fakes { FakeSignal }
 
 const hub_port = 9000
 const shutdown_time = 3500ms
 
 with Network = new_fake_network(no_faults)
-with Net, LocalPort = FakeNet {}, Signal = FakeSignal { at_ms: shutdown_time.ms() }
+
+with Net, LocalPort = FakeNet {},
+  Sockets = FakeSockets {},
+  Signal = FakeSignal { at_ms: shutdown_time.ms() }
 
 const keyboard: List<u8> = [1, 'K']
 
