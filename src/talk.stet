@@ -137,6 +137,20 @@ fn feed_box(edit connection: Connection, edit box: SoundBox) {
 
   claim before wait_for_change(_, _, _, _) { last next_version returned none }
 
+  // Any other wait may resume so late on a busy machine that a burst of notes outruns the box.
+  // `Connection.read_some`, `Connection.wait_for` and `tasks.may_wait` all do.
+  claim never uses tasks except [
+    Connection.send,
+    Connection.flush,
+    Connection.mark_idle,
+    Connection.fill_buffer,
+    Connection.wait_for_input_or,
+    listener.is_draining,
+    shared_state.read,
+    tasks.is_canceled,
+    tasks.Notify.wait_until,
+  ]
+
   var followed: Int? = none, next_heartbeat = Clock.monotonic() + heartbeat_interval
   var next_read = Clock.monotonic()
   loop {
@@ -173,8 +187,6 @@ fn wait_for_change(
   deadline: MonotonicTime,
   edit next_read: MonotonicTime,
 ) {
-  // `connection.wait_for` and `tasks.may_wait` can both resume so late that a burst of notes would
-  // outrun the box.
   now = Clock.monotonic()
   if now < next_read and not tasks.is_canceled() {
     _ = hub.jam_changed.wait_until(min(deadline, next_read) - now, () => is_behind(followed))
@@ -194,7 +206,6 @@ fn is_behind(followed: Int?) -> Bool {
 
 // A box may send nothing else, so its music never has to wait for the rest of a frame.
 fn skip_heartbeats(edit connection: Connection) {
-  // `read_some` may give up the task's turn, and a burst of notes could then outrun the box.
   if connection.buffered_size() == 0 { connection.fill_buffer() }
   count = min(connection.buffered_size(), 4096)
   if connection.buffered()[..count].any(size => size != 0) { fail Goodbye.bad_frame }
