@@ -109,7 +109,7 @@ test "a shutdown releases the notes of a box that has just sent heartbeats" {
   })
 }
 
-test "a box's notes are released if its task is canceled just after a heartbeat" {
+test "a box is released and let go at once if its task is canceled just after a heartbeat" {
   _ = tasks.all(
     () => tasks.within(1050ms, serve),
     () => {
@@ -117,7 +117,9 @@ test "a box's notes are released if its task is canceled just after a heartbeat"
       box = join(subscribe() + heartbeats(1))
       _ann = join(keyboard + on(60))
       expect time_to_receive(box, on(60)) == 0s
-      expect box.next() is some(bytes) and bytes.starts_with(off(60))
+
+      // The listener reports a task's deadline as silence.
+      expect time_to_receive(box, off(60) + [2, 'X', 3]) == 50ms
     },
   )
 }
