@@ -65,14 +65,15 @@ Each of these holds for every input to the code that it's about, whenever that c
 
 **Keyboards and boxes**
 - A keyboard gets a player number that no other has, unless 32 have joined. Its connection plays only as that player, and that player leaves when the hub ends the connection.
-- Each change makes a new version of the jam, which never changes afterward. A box that asks for the version after its own gets it, or gets the latest if it's new or over 129 behind. A box has asked until there were no more, each time that it waits for a change.
+- Each gesture that's played is the one that the keyboard last sent, and a box gets the subscription that it asked for.
+- Each change makes a new version of the jam, which never changes afterward. A box that asks for the version after its own gets it, or gets the latest if it's new or over 129 behind. A box waits for a change only after it has been told that there's no later version.
 
 **What a box plays.** A *new note* here is one that the box can play, that's still held, and that was struck since the box last caught up. To a box that has just joined, all of its held notes are new.
 - A box that obeys its commands never has more sounding notes than voices. No command starts a busy voice, or names a voice that the box doesn't have.
 - Once a box has caught up with the jam, each pitch that it sounds or has in its arpeggio is a note that somebody holds on one of its parts, moved into its range by the fewest octaves. No voice is then silent while such a note waits.
 - If there's no new note, catching up leaves each pitch that anybody still holds on its voice, and sends no release for it. So a release, a pedal, a disconnect or a strike on another part never silences it. Free voices go to the waiting notes in order: the melody, the bass, and then the newest.
 - If there is a new note, the melody then sounds, and with two voices so does the bass. A box that asks for arpeggios needs one more voice for each.
-- After an arpeggio's step, the melody sounds if the box has two voices, and the bass too if it has three. Of the pitches that take turns, the next one up sounds, or the lowest after the highest.
+- After an arpeggio's step no voice is silent. The melody sounds if the box has two voices, and the bass too if it has three. Of the pitches that take turns, the next one up sounds, or the lowest after the highest.
 - Choosing a box's commands never panics.
 
 ## What's only tested

@@ -152,6 +152,9 @@ pub fn SoundBox.step_arpeggio(edit self, now: MonotonicTime) -> List<Command> {
 
   claim if is_due { @turn is some(begun) and @voices.pitches.has(begun.pitch) }
 
+  // A step leaves no voice silent.
+  claim if is_due { not @voices.pitches.has(none) }
+
   // No tone is passed over: the turn goes to the next one up, or from the highest to the lowest.
   claim if is_due and old @turn is some(ended) and @turn is some(begun) {
     rest = @tones[@subscription.voices - 1..]

@@ -46,6 +46,10 @@ pub fn handle_connection(edit connection: Connection) {
 
   claim after take_player_id returned some(player) { Hub.leave(player: player) called }
 
+  // The jam and the box get what the client sent, unchanged.
+  claim before Hub.play(_, _, _, gesture) { last read_request returned :play(gesture) }
+  claim before SoundBox.new(subscription) { last read_request returned :box(subscription) }
+
   {
     match read_request(edit connection) {
       :keyboard => serve_keyboard(edit connection)
