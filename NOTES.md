@@ -23,4 +23,5 @@
 - A pedal holds only its own player's notes, on its own part. Those notes count toward the player's 256.
 - Notes that share a voice have the velocity of the newest, and a note that gets a voice back starts afresh.
 - A note that's struck during an arpeggio doesn't restart the beat, and waits for its turn unless it earns a steady voice. A step that's missed altogether isn't made up.
-- A client has 5 seconds to send its first frame, which can't be a heartbeat.
+- A client has 5 seconds to begin its first frame, which can't be a heartbeat, and 5 seconds to finish any frame that it has begun.
+- A keyboard that vanishes before its system has acknowledged the welcome keeps its notes for about 12 seconds, and not 5.

@@ -113,13 +113,23 @@ test "heartbeats keep a keyboard connected, and five seconds of silence end it" 
   })
 }
 
-test "a client has five seconds to send its first frame" {
+test "a client has five seconds to begin its first frame, and five to finish it" {
   with_server(() => {
     expect send("ann", each("", "\x07B")).is_empty()
     wait(4500ms)
     expect receive("ann").is_empty()
     wait(500ms)
     expect receive("ann") == silent
+  })
+}
+
+test "a first frame that's begun late may be finished after the first five seconds" {
+  with_server(() => {
+    expect receive("ann").is_empty()
+    wait(4500ms)
+    expect send("ann", [1]).is_empty()
+    wait(4500ms)
+    expect send("ann", ['K']) == welcome
   })
 }
 
