@@ -5,6 +5,10 @@
 - **Which wins when keeping the melody would silence somebody else's note?** The other player's note does, since the spec says "never" of that and "where it can" of the melody. So only a new note, or an arpeggio's next step, takes a voice from a pitch that's still held.
 - **What about a box whose range is under an octave?** A note that no octave brings into range is left out, because a wrong note is worse than a missing one.
 - **Who may join?** The spec names no accounts, so anyone who can reach the port may play or listen, and one hub is one jam.
+- **Is a note that only the pedal holds still the melody?** Not while any key is down. That lets a falling tune be heard, but a left-hand note, or another player's bass, takes the voice from a melody note that was left on the pedal. The alternative is the highest note of either kind.
+- **Should a keyboard that holds too many notes be disconnected?** It is, at its 257th. One that doubles its notes on four parts gets there with 65 keys under the pedal. The hub could end its oldest pedaled note instead.
+- **Should a box have to show that it's alive?** It needn't, so one that loses power in a quiet jam keeps its place until the system gives up on it, which on Linux takes about 15 minutes. Boxes can take all 256 places, and leave none for a keyboard. Replies from boxes would free those places, and would let the hub skip ahead for a slow box that has a large receive buffer.
+- **Should there be a limit on a client's pace?** There's none on gestures or arpeggios, so a great many of them delay everybody's notes, as README.md measures.
 
 ## Rules that must always hold
 1. My box never has more sounding notes than it has voices.

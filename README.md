@@ -5,7 +5,7 @@ A broker that copies live notes from keyboards to sound boxes with very few voic
     stet build
     tmp/main --listen 127.0.0.1:9000
 
-To jam across a network, listen on `0.0.0.0:9000`. There's no sign-in, so use a network that you trust.
+To jam across a network, listen on `0.0.0.0:9000`. There's no sign-in, so use a network that you trust. Stop the hub with Ctrl-C or SIGTERM, which release every box's notes. Closing its terminal only breaks the connections.
 
 With the hub running, try this in bash. A two-voice box subscribes, and a keyboard plays C, E and G and then disconnects.
 
@@ -49,7 +49,7 @@ A frame is one byte that gives the size of its body, and then the body: an ASCII
 
 **A slow box should keep its receive buffer small,** a kilobyte or two. When it can't keep up, the hub skips notes to bring it back to the present, but can't take back what the box has already received.
 
-The hub takes 256 connections, of which 32 may be keyboards, and each keyboard may hold 256 notes. On loopback, with 7 keyboards and 13 boxes, a note took under 0.1 ms to reach a box. At all the limits it took about 7 ms, or 0.3 s with every keyboard sending flat out, in 36 MB of memory.
+The hub takes 256 connections, of which 32 may be keyboards, and each keyboard may hold 256 notes. On loopback, with 7 keyboards and 13 boxes, a note took under 0.1 ms to reach a box. At all the limits it took about 7 ms, or 0.3 s with every keyboard sending flat out, in 36 MB of memory. With 220 boxes of 127 voices, each in a 1 ms arpeggio, it took about 40 ms.
 
 ## What's proved
 Each of these holds for every input to the code that it's about, whenever that code returns.
