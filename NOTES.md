@@ -20,7 +20,7 @@
 
 ## Other rules
 - A box that joins in mid-chord starts with the notes that are held.
-- Once a box's own receive buffer is full, the hub keeps little more for it. If it then falls about 128 changes behind, it skips to the present, and misses the notes that came and went. One that accepts no data for 5 seconds while the hub waits to write is disconnected, as is one that reads too slowly to empty its buffer in about that time.
+- Once a box's own receive buffer is full, the hub keeps only a few packets more for it. If it then falls about 128 changes behind, it skips to the present, and misses the notes that came and went. One that accepts no data for 5 seconds while the hub waits to write is disconnected, as is one that reads too slowly to empty its buffer in about that time.
 - The hub reads at most 4 KB from a box in each tenth of a second. So a bad frame or a close that follows a flood of heartbeats is noticed late.
 - To change its subscription, a box reconnects. A box that closes its sending side has left.
 - A key that's struck twice needs only one release. Releasing a key that isn't down, or repeating a pedal's position, does nothing.

@@ -21,10 +21,6 @@ const heartbeat_interval = 1s
 // with heartbeats would keep it busy, and delay everybody's notes.
 const box_read_interval = 100ms
 
-// A box skips to the present only while a write to it waits. Left alone, the system would take
-// minutes of notes for a slow box before one did.
-const max_unsent_bytes = 512
-
 pub const options: listener.Options = listener.Options {
   max_connections: 256,
   idle_timeout: max_silence,
@@ -112,9 +108,7 @@ fn serve_keyboard(edit connection: Connection) {
 }
 
 fn serve_box(edit connection: Connection, subscription: Subscription) {
-  // On a system that lacks this option, a slow box is still served, though it lags further.
-  _ = Sockets.set_option(connection.socket, :unsent_limit, :number(max_unsent_bytes))
-
+  limit_backlog(connection.socket)
   var box = SoundBox(subscription)
   connection.send(wire.welcome)
   feed_box(edit connection, edit box) catch e {
@@ -130,6 +124,15 @@ fn serve_box(edit connection: Connection, subscription: Subscription) {
 
     fail e
   }
+}
+
+// A box skips to the present only while a write to it waits. Left alone, the system would take
+// minutes of notes for a slow box before one did. This allows two packets, since with less a late
+// acknowledgment could make a quick box miss part of a burst.
+fn limit_backlog(socket: net.Conn) {
+  // On a system that lacks these options, a slow box is still served, though it lags further.
+  :ok(:number(packet_size)) = Sockets.get_option(socket, :segment_size) else return
+  _ = Sockets.set_option(socket, :unsent_limit, :number(2 * packet_size))
 }
 
 // Sends the box its notes until the connection ends.

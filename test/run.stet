@@ -101,8 +101,10 @@ fn check_backlogs(port: net.Port, keyboards: [Client]) {
 
   keyboard = keyboards[0]
   keyboard.socket.add([4, 'N', 1, 60, 100, 4, 'N', 1, 64, 100])
-  for _ in 0..40 {
-    keyboard.socket.add(List.filled(50, note).join([]))
+
+  // This takes a second. After three, TCP could be so slow to resume that the hub would give up.
+  for _ in 0..20 {
+    keyboard.socket.add(List.filled(100, note).join([]))
     for other in keyboards { other.socket.add([0]) }
     _ = tasks.sleep(50ms)
   }
@@ -111,7 +113,7 @@ fn check_backlogs(port: net.Port, keyboards: [Client]) {
   for part in [u8(0), 1, 2] { keyboard.socket.add([4, 'N', part, 72, 100]) }
   watcher.await_frame(['N', 0, 72, 100])
 
-  for edit box in boxes {
+  tasks.each(edit boxes, (_, box) => {
     var stale = 0
     while box.next_frame() != ['N', 0, 72, 100] { stale += 1 }
 
@@ -119,7 +121,7 @@ fn check_backlogs(port: net.Port, keyboards: [Client]) {
     if stale > 1000 {
       panic("a box that fell behind got {stale} old commands before a new one")
     }
-  }
+  })
 
   for part in [u8(0), 1, 2] { keyboard.socket.add([3, 'R', part, 72]) }
   for edit box in boxes { box.await_frame(['R', 0, 72]) }
