@@ -1,24 +1,27 @@
 # Notes
 
 ## Open questions about the spec
-- **What is a part?** Here it's one of 16 numbered channels, as in MIDI, and any player may play on any part. The spec could also mean named roles, such as "melody" and "bass". The hub finds those by pitch instead.
-- **Which wins when keeping the melody would silence somebody else's note?** The other player's note does, since the spec says "never" of that and "where it can" of the melody. So only a new note, or an arpeggio's next step, takes a voice from a pitch that's still held.
-- **What about a box whose range is under an octave?** A note that no octave brings into range is left out, because a wrong note is worse than a missing one.
-- **Who may join?** The spec names no accounts, so anyone who can reach the port may play or listen, and one hub is one jam.
-- **Is a note that only the pedal holds still the melody?** Not while any key is down. That lets a falling tune be heard, but a left-hand note, or another player's bass, takes the voice from a melody note that was left on the pedal. The alternative is the highest note of either kind.
-- **Should a keyboard that holds too many notes be disconnected?** It is, at its 257th. One that doubles its notes on four parts gets there with 65 keys under the pedal. The hub could end its oldest pedaled note instead.
-- **Should a box have to show that it's alive?** It needn't, so one that loses power in a quiet jam keeps its place until the system gives up on it, which on Linux takes about 15 minutes. Boxes can take all 256 places, and leave none for a keyboard. Replies from boxes would free those places, and would let the hub skip ahead for a slow box that has a large receive buffer.
-- **Should there be a limit on a client's pace?** There's none on gestures or arpeggios, so a great many of them delay everybody's notes, as README.md measures.
+- **Does a harmony voice take a note that the arpeggio voice is sounding?** It does, since harmony is decided first, and otherwise the answer would depend on whose turn it was. So in that step a note is "unheard" until a melody, bass or harmony voice has it.
+- **Does a harmony voice get `A` for a new note that a melody or bass voice has too?** It does, if it goes on sounding that pitch for another note, and so does the arpeggio voice. Harmony leaves such notes out when it chooses its pitches, but attacks and velocities go by every note that's heard.
 
 ## Rules that must always hold
 1. My box never has more sounding notes than it has voices.
 2. Every note that starts on my box is eventually released, even if its player disconnects.
-3. Another player's release never silences a pitch that I'm holding.
+3. Another player's release never silences a pitch that I'm holding. On a `V` box, a release, a pedal or a disconnect may move a heard note that's still held to another voice, but never silences it.
 4. My box only plays notes that somebody holds on its parts, in its range, and at most moved by whole octaves.
-5. When my box runs short of voices, it keeps the melody and then the bass.
+5. When my `B` box runs short of voices, it keeps the melody and then the bass. After a new note, my `V` box's first melody voice sounds the melody of the notes that it can play, whatever is played on other parts.
 6. A slow or broken client doesn't hold up anybody else's music.
+7. Each voice of my `V` box plays only notes held on its own parts, in its own range, and is never silent while a note that it can play goes unheard.
 
 ## Other rules
+- A part is one of 16 numbered channels, as in MIDI, and any player may play on any part.
+- When keeping the melody would silence somebody else's note, that note wins. Only a new note, or an arpeggio's next step, silences a note that's still held.
+- A note that no octave brings into a range is left out.
+- Anyone who can reach the port may play or listen, and one hub is one jam.
+- A note that only the pedal holds isn't the melody while any key is down, even a left-hand note or another player's bass. For a melody voice, only the notes that it's choosing from count.
+- A keyboard is disconnected at its 257th note, even if the pedal holds the others.
+- A box needn't show that it's alive. One that loses power in a quiet jam keeps its place until the system gives up on it, which on Linux takes about 15 minutes. Boxes may take all 256 places, and leave none for a keyboard.
+- There's no limit on the pace of gestures or arpeggios, though a great many of them delay everybody's notes.
 - A box that joins in mid-chord starts with the notes that are held.
 - Once a box's own receive buffer is full, the hub keeps only a few packets more for it. If it then falls about 128 changes behind, it skips to the present, and misses the notes that came and went. One that accepts no data for 5 seconds while the hub waits to write is disconnected, as is one that reads too slowly to empty its buffer in about that time.
 - The hub reads at most 4 KB from a box in each tenth of a second. So a bad frame or a close that follows a flood of heartbeats is noticed late.
@@ -29,3 +32,6 @@
 - A note that's struck during an arpeggio doesn't restart the beat, and waits for its turn unless it earns a steady voice. A step that's missed altogether isn't made up.
 - A client has 5 seconds to begin its first frame, which can't be a heartbeat, and 5 seconds to finish any frame that it has begun.
 - A keyboard that vanishes before its system has acknowledged the welcome keeps its notes for about 12 seconds, and not 5.
+- If two harmony voices have the same newest note, the lower-numbered one is taken first. A note that loses its harmony voice then looks for another, in its turn.
+- An arpeggio voice that was silent starts on its lowest pitch. One that was holding a lone pitch moves on as soon as there are several. If its pitch ends or goes to another voice in mid-turn, the next one up has the rest of that turn.
+- A frame that's too long is refused without waiting for the rest of it. Only a first frame that has the size and the letter of a `V` may be longer than a `B`.
