@@ -95,7 +95,11 @@ pub fn melody(notes: [Note], subscription: Subscription) -> Pitch? {
     }
   }
 
-  place_best(notes, subscription, note => Int(note.pitch) + if note.is_key_down { 128 } else { 0 })
+  place_best(notes, subscription, melody_score)
+}
+
+pub fn melody_score(note: Note) -> Int {
+  Int(note.pitch) + if note.is_key_down { 128 } else { 0 }
 }
 
 pub fn bass(notes: [Note], subscription: Subscription) -> Pitch? {
@@ -106,8 +110,10 @@ pub fn bass(notes: [Note], subscription: Subscription) -> Pitch? {
     }
   }
 
-  place_best(notes, subscription, note => -Int(note.pitch))
+  place_best(notes, subscription, bass_score)
 }
+
+pub fn bass_score(note: Note) -> Int { -Int(note.pitch) }
 
 // Returns the box's pitch for the note with the highest score, of those that it can play.
 fn place_best(notes: [Note], subscription: Subscription, score: fn(Note) -> Int) -> Pitch? {

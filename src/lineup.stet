@@ -1,10 +1,16 @@
 // What a box that describes each of its voices asks for, and so which notes each voice can play.
+import ./jam { Note }
 import ./music { Part, Pitch }
 import ./subscription { PitchRange }
 
 pub const max_voices = 16
 
-pub type Job = melody | bass | harmony | arpeggio
+pub table Job | is_lead: Bool {
+  melody      | true
+  bass        | true
+  harmony     | false
+  arpeggio    | false
+}
 
 pub data Role {
   job: Job,
@@ -65,4 +71,11 @@ fn Lineup.voice(self, role: Role) -> Voice {
 // Returns the pitch at which the voice plays a note, or none if it can't play it.
 pub fn Voice.place(self, part: Part, pitch: Pitch) -> Pitch? {
   if ((@parts[pitch] >> part) & 1) == 1 { @landings[pitch] } else { none }
+}
+
+pub fn Voice.can_play(self, note: Note) -> Bool { @place(note.part, note.pitch) is not none }
+
+// Whether the note is heard on this voice while it sounds that pitch.
+pub fn Voice.carries(self, note: Note, sounding: Pitch?) -> Bool {
+  sounding is not none and @place(note.part, note.pitch) == sounding
 }

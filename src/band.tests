@@ -1,0 +1,92 @@
+import ./jam { Gesture }
+import ./lineup { Job, Role }
+import ./music { Part, Velocity }
+import ./subscription { PitchRange }
+
+const ann = 1
+const bob = 2
+
+fn role(job: Job, low: Pitch = 0, high: Pitch = 127, parts: u16 = 1) -> Role {
+  Role { job, parts, range: PitchRange { low, high } }
+}
+
+fn on(voice: u8, pitch: Pitch) -> Command { :start(voice, pitch, 100) }
+
+fn off(voice: u8, pitch: Pitch) -> Command { :release(voice, pitch) }
+
+// One box that follows a jam.
+type Stage { jam: Jam, band: Band }
+
+fn Stage.new(roles: [Role]) -> Stage { Stage { jam: Jam(), band: Band(Lineup { roles }) } }
+
+fn Stage.play(edit self, player: Int, gesture: Gesture) -> ignorable List<Command> {
+  @jam.play(player, gesture)
+  @band.follow(@jam)
+}
+
+fn Stage.press(
+  edit self,
+  player: Int,
+  pitch: Pitch,
+  part: Part = 0,
+  velocity: Velocity = 100,
+) -> ignorable List<Command> {
+  @play(player, :start(part, pitch, velocity))
+}
+
+fn Stage.lift(edit self, player: Int, pitch: Pitch, part: Part = 0) -> ignorable List<Command> {
+  @play(player, :release(part, pitch))
+}
+
+test "melody voices choose before bass voices, each by number" {
+  var stage = Stage([role(:bass), role(:melody), role(:bass), role(:melody)])
+  expect stage.press(ann, 60) == [on(1, 60)]
+  expect stage.press(ann, 48) == [on(3, 48)]
+  expect stage.press(ann, 72) == [off(1, 60), off(3, 48), on(0, 48), on(1, 72), on(3, 60)]
+  expect stage.press(ann, 55) == [on(2, 55)]
+  expect stage.band.silence() == [off(0, 48), off(1, 72), off(2, 55), off(3, 60)]
+}
+
+test "a lead is heard under somebody's chord on another part" {
+  var stage = Stage([role(:melody), role(:bass, parts: 2)])
+  for pitch in [Pitch(72), 76, 79] { stage.press(ann, pitch, part: 1) }
+  expect stage.press(bob, 60) == [on(0, 60)]
+}
+
+test "a lead keeps its pitch until there's a note that some voice can play" {
+  var stage = Stage([role(:melody, 60, 71), role(:bass, parts: 2)])
+  for pitch in [Pitch(61), 67, 73] { stage.press(ann, pitch) }
+  expect stage.lift(ann, 73).is_empty()
+  expect stage.press(bob, 40, part: 2).is_empty()
+  expect stage.press(bob, 40, part: 1) == [off(0, 61), on(0, 67), on(1, 40)]
+}
+
+test "a release doesn't give the melody voice the note that the bass voice has" {
+  var stage = Stage([role(:melody), role(:bass)])
+  stage.press(ann, 72)
+  stage.press(bob, 48)
+  expect stage.lift(ann, 72) == [off(0, 72)]
+}
+
+test "for a melody voice, a key that's down beats a note on the pedal" {
+  var stage = Stage([role(:melody)])
+  stage.play(ann, :pedal_down(0))
+  stage.press(ann, 72)
+  expect stage.lift(ann, 72).is_empty()
+  expect stage.press(ann, 71) == [off(0, 72), on(0, 71)]
+}
+
+test "two voices may sound one pitch" {
+  var stage = Stage([role(:bass), role(:bass, parts: 0x200)])
+  expect stage.press(ann, 36) == [on(0, 36)]
+  expect stage.press(ann, 36, part: 9) == [on(1, 36)]
+  expect stage.lift(ann, 36) == [off(0, 36)]
+}
+
+test "a voice is as loud as its newest note" {
+  var stage = Stage([role(:melody, 60, 71)])
+  stage.press(ann, 72, velocity: 10)
+  expect stage.press(bob, 60, velocity: 20) == [:restrike(0, 60, 20)]
+  stage.press(ann, 74)
+  expect stage.lift(ann, 74) == [off(0, 62), :start(0, 60, 20)]
+}
