@@ -90,3 +90,67 @@ test "a voice is as loud as its newest note" {
   stage.press(ann, 74)
   expect stage.lift(ann, 74) == [off(0, 62), :start(0, 60, 20)]
 }
+
+fn split_keyboard() -> Stage {
+  Stage([role(:melody, 72, 96), role(:harmony, 48, 96), role(:bass, 24, 47)])
+}
+
+test "a split keyboard" {
+  var stage = split_keyboard()
+  expect stage.press(ann, 36) == [on(2, 36)]
+  expect stage.press(ann, 64) == [on(1, 64)]
+  expect stage.press(ann, 100) == [on(0, 88)]
+  expect stage.lift(ann, 100) == [off(0, 88)]
+  expect stage.lift(ann, 36) == [off(2, 36)]
+}
+
+test "a falling tune moves to the melody voice, and a shared pitch outlasts one of its players" {
+  var stage = split_keyboard()
+  expect stage.press(ann, 76) == [on(0, 76)]
+  expect stage.press(ann, 74) == [on(1, 74)]
+  expect stage.lift(ann, 76) == [off(0, 76), off(1, 74), on(0, 74)]
+  expect stage.press(bob, 74) == [:restrike(0, 74, 100)]
+  stage.jam.leave(ann)
+  expect stage.band.follow(stage.jam).is_empty()
+  expect stage.lift(bob, 74) == [off(0, 74)]
+}
+
+test "harmony keeps the newest" {
+  var stage = Stage([role(:harmony), role(:harmony)])
+  expect stage.press(ann, 60) == [on(0, 60)]
+  expect stage.press(ann, 64) == [on(1, 64)]
+  expect stage.press(ann, 62) == [off(0, 60), on(0, 62)]
+  expect stage.lift(ann, 64) == [off(1, 64), on(1, 60)]
+}
+
+test "a release doesn't cost another player's note its harmony voice by making it older" {
+  var stage = Stage([role(:harmony)])
+  for pitch in [Pitch(60), 64] { stage.press(bob, pitch) }
+  stage.press(ann, 60)
+  expect stage.lift(ann, 60).is_empty()
+}
+
+test "a note that loses its harmony voice takes another, if that's silent or older" {
+  var stage = Stage([role(:harmony, parts: 0b011), role(:harmony, parts: 0b101)])
+  expect stage.press(ann, 60) == [on(0, 60)]
+  expect stage.press(ann, 62, part: 1) == [off(0, 60), on(0, 62), on(1, 60)]
+
+  stage.lift(ann, 62, part: 1)
+  stage.press(ann, 64)
+  expect stage.press(ann, 65, part: 1) == [off(0, 64), off(1, 60), on(0, 65), on(1, 64)]
+}
+
+test "of two harmony voices with the same newest note, the first is taken" {
+  var stage = Stage([role(:harmony, parts: 0b01), role(:harmony, parts: 0b11)])
+  stage.press(ann, 60)
+  stage.press(ann, 60, part: 1)
+  expect stage.press(bob, 60) == [:restrike(0, 60, 100), :restrike(1, 60, 100)]
+  expect stage.press(bob, 64) == [off(0, 60), on(0, 64)]
+}
+
+test "a harmony voice is struck again by a lead's note, but isn't kept for it" {
+  var stage = Stage([role(:melody), role(:harmony, parts: 0b11)])
+  stage.press(ann, 60, part: 1)
+  expect stage.press(bob, 60) == [on(0, 60), :restrike(1, 60, 100)]
+  expect stage.lift(ann, 60, part: 1) == [off(1, 60)]
+}

@@ -9,6 +9,7 @@ pub fn cast(voices: [Voice], edit pitches: [Pitch?], notes: [Note], has_new_note
   var unheard = keep_leads(voices, edit pitches, notes, has_new_note)
   choose_leads(voices, edit pitches, edit unheard, :melody)
   choose_leads(voices, edit pitches, edit unheard, :bass)
+  choose_harmony(voices, edit pitches, unheard, has_new_note)
 }
 
 // Silences the leads that have to choose again, and returns the notes that aren't on the others.
@@ -54,4 +55,41 @@ fn pick(voice: Voice, notes: [Note]) -> Pitch? {
   }
 
   best
+}
+
+// Shares out the notes that no lead has among the harmony voices, newest first.
+fn choose_harmony(voices: [Voice], edit pitches: [Pitch?], notes: [Note], has_new_note: Bool) {
+  // The strike of each voice's newest note. It's 0 for a silent voice, so those are taken first.
+  var newest = List.filled(voices.size, 0)
+  for at, voice in voices {
+    if voice.job != :harmony { continue }
+    if notes.last_where(note => voice.carries(note, pitches[at])) is some(note) {
+      newest[at] = note.strike
+    } else {
+      pitches[at] = none
+    }
+  }
+
+  // A note only loses its voice to a newer one, so its own turn is still to come.
+  for note in reverse notes {
+    at = harmony_voice_for(note, voices, pitches, newest) else continue
+    if pitches[at] is none or (has_new_note and newest[at] < note.strike) {
+      pitches[at] = voices[at].place(note.part, note.pitch)
+      newest[at] = note.strike
+    }
+  }
+}
+
+// Of the harmony voices that can play a note, returns the first of those whose newest note is
+// oldest. Returns none if there aren't any, or if the note is heard on one already.
+fn harmony_voice_for(note: Note, voices: [Voice], pitches: [Pitch?], newest: [Int]) -> Size? {
+  var oldest: Size? = none
+  for at, voice in voices {
+    if voice.job != :harmony or not voice.can_play(note) { continue }
+    if voice.carries(note, pitches[at]) { return none }
+    if oldest is some(other) and newest[other] <= newest[at] { continue }
+    oldest = at
+  }
+
+  oldest
 }
