@@ -15,13 +15,15 @@ fn on(voice: u8, pitch: Pitch) -> Command { :start(voice, pitch, 100) }
 fn off(voice: u8, pitch: Pitch) -> Command { :release(voice, pitch) }
 
 // One box that follows a jam.
-type Stage { jam: Jam, band: Band }
+type Stage { jam: Jam, band: Band, now: MonotonicTime }
 
-fn Stage.new(roles: [Role]) -> Stage { Stage { jam: Jam(), band: Band(Lineup { roles }) } }
+fn Stage.new(roles: [Role], arpeggio_step: Duration? = none) -> Stage {
+  Stage { jam: Jam(), band: Band(Lineup { roles, arpeggio_step }), now: Clock.monotonic() }
+}
 
 fn Stage.play(edit self, player: Int, gesture: Gesture) -> ignorable List<Command> {
   @jam.play(player, gesture)
-  @band.follow(@jam)
+  @band.follow(@jam, @now)
 }
 
 fn Stage.press(
@@ -36,6 +38,11 @@ fn Stage.press(
 
 fn Stage.lift(edit self, player: Int, pitch: Pitch, part: Part = 0) -> ignorable List<Command> {
   @play(player, :release(part, pitch))
+}
+
+fn Stage.wait(edit self, time: Duration) -> ignorable List<Command> {
+  @now += time
+  @band.step_arpeggio(@now)
 }
 
 test "melody voices choose before bass voices, each by number" {
@@ -111,7 +118,7 @@ test "a falling tune moves to the melody voice, and a shared pitch outlasts one 
   expect stage.lift(ann, 76) == [off(0, 76), off(1, 74), on(0, 74)]
   expect stage.press(bob, 74) == [:restrike(0, 74, 100)]
   stage.jam.leave(ann)
-  expect stage.band.follow(stage.jam).is_empty()
+  expect stage.band.follow(stage.jam, stage.now).is_empty()
   expect stage.lift(bob, 74) == [off(0, 74)]
 }
 
@@ -153,4 +160,60 @@ test "a harmony voice is struck again by a lead's note, but isn't kept for it" {
   stage.press(ann, 60, part: 1)
   expect stage.press(bob, 60) == [on(0, 60), :restrike(1, 60, 100)]
   expect stage.lift(ann, 60, part: 1) == [off(1, 60)]
+}
+
+test "an arpeggio stays on its voice" {
+  var stage = Stage([role(:melody, 72, 96), role(:arpeggio, 48, 71), role(:bass, 24, 47)], 50ms)
+  expect stage.press(ann, 36) == [on(2, 36)]
+  expect stage.press(ann, 84) == [on(0, 84)]
+  expect stage.press(ann, 60) == [on(1, 60)]
+  expect stage.band.next_step() is none
+
+  expect stage.press(ann, 64) == [off(1, 60), on(1, 64)]
+  expect stage.press(ann, 67).is_empty()
+  for (ended, begun) in [(Pitch(64), Pitch(67)), (67, 60), (60, 64)] {
+    expect stage.wait(49ms).is_empty()
+    expect stage.wait(1ms) == [off(1, ended), on(1, begun)]
+  }
+
+  expect stage.lift(ann, 84) == [off(0, 84)]
+  expect stage.wait(50ms) == [off(1, 64), on(1, 67)]
+  expect stage.lift(ann, 64).is_empty()
+  expect stage.lift(ann, 67) == [off(1, 67), on(1, 60)]
+  expect stage.band.next_step() is none
+}
+
+test "a lone pitch on the arpeggio voice can be struck again" {
+  var stage = Stage([role(:arpeggio)], 20ms)
+  stage.press(ann, 60)
+  expect stage.press(bob, 60, velocity: 5) == [:restrike(0, 60, 5)]
+  expect stage.band.next_step() is none
+}
+
+test "an arpeggio keeps its beat through strikes, releases and late steps" {
+  var stage = Stage([role(:arpeggio)], 20ms)
+  for pitch in [Pitch(60), 64, 72] { stage.press(ann, pitch) }
+  stage.wait(5ms)
+  expect stage.press(bob, 67).is_empty()
+  expect stage.lift(ann, 64) == [off(0, 64), on(0, 67)]
+  expect stage.band.next_step() == stage.now + 15ms
+
+  expect stage.wait(20ms) == [off(0, 67), on(0, 72)]
+  expect stage.band.next_step() == stage.now + 15ms
+  expect stage.wait(1s) == [off(0, 72), on(0, 60)]
+  expect stage.band.next_step() == stage.now + 20ms
+}
+
+test "a box that joins in mid-chord starts its arpeggio on the lowest pitch" {
+  var stage = Stage([role(:arpeggio)], 20ms)
+  for pitch in [Pitch(64), 60, 67] { stage.jam.play(ann, :start(0, pitch, 100)) }
+  expect stage.band.follow(stage.jam, stage.now) == [on(0, 60)]
+  expect stage.band.silence() == [off(0, 60)]
+  expect stage.wait(20ms).is_empty()
+}
+
+test "a voice that comes free takes a note from the arpeggio voice" {
+  var stage = Stage([role(:arpeggio), role(each(:melody, :harmony))], 20ms)
+  for pitch in [Pitch(60), 64] { stage.press(ann, pitch) }
+  expect stage.lift(ann, 64) == [off(0, 60), off(1, 64), on(1, 60)]
 }

@@ -2,9 +2,9 @@
 import ./chord { bass_score, melody_score }
 import ./jam { Note }
 import ./lineup { Job, Voice }
-import ./music { Pitch }
+import ./music { Pitch, Tone, Velocity }
 
-// Changes what the voices sound to suit the notes that are now held.
+// Changes what the leads and the harmony voices sound, to suit the notes that are now held.
 pub fn cast(voices: [Voice], edit pitches: [Pitch?], notes: [Note], has_new_note: Bool) {
   var unheard = keep_leads(voices, edit pitches, notes, has_new_note)
   choose_leads(voices, edit pitches, edit unheard, :melody)
@@ -92,4 +92,29 @@ fn harmony_voice_for(note: Note, voices: [Voice], pitches: [Pitch?], newest: [In
   }
 
   oldest
+}
+
+// Returns a tone for each pitch at which voice `at` can play a note that no other voice has. It's
+// as loud as the newest note that would be heard on it, even one that another voice has too.
+pub fn left_over(voices: [Voice], pitches: [Pitch?], notes: [Note], at: Size) -> List<Tone> {
+  var tones = List<Tone>(), is_listed = [false; 128], newest: [Velocity?; 128] = [none; 128]
+  for note in reverse notes {
+    pitch = voices[at].place(note.part, note.pitch) else continue
+    velocity = newest[pitch] else note.velocity
+    newest[pitch] = velocity
+    if not is_listed[pitch] and not is_heard_elsewhere(voices, pitches, note, at) {
+      is_listed[pitch] = true
+      tones.push(Tone { pitch, velocity })
+    }
+  }
+
+  tones
+}
+
+fn is_heard_elsewhere(voices: [Voice], pitches: [Pitch?], note: Note, at: Size) -> Bool {
+  for other, voice in voices {
+    if other != at and voice.carries(note, pitches[other]) { return true }
+  }
+
+  false
 }

@@ -1,4 +1,5 @@
 // Chooses which of the jam's notes one box plays.
+import ./arpeggio
 import ./chord { is_held, has_new_note }
 import ./jam { Jam }
 import ./music { Pitch, Tone }
@@ -171,15 +172,9 @@ pub fn SoundBox.step_arpeggio(edit self, now: MonotonicTime) -> List<Command> {
   if now < turn.ends { return [] }
   step = @subscription.arpeggio_step else panic("only a box that asks has an arpeggio")
   count = @voices.count()
-  next = @tones[count - 1..].min_by(tone => (tone.pitch <= turn.pitch, tone.pitch))
+  next = arpeggio.next_up(@tones[count - 1..], turn.pitch)
     else panic("an arpeggio has more tones than voices")
-
-  // A step that's a little late keeps the beat. Steps that were missed altogether aren't made up.
-  @turn = Turn {
-    pitch: next.pitch,
-    ends: (if now < turn.ends + step { turn.ends } else { now }) + step,
-  }
-
+  @turn = Turn { pitch: next.pitch, ends: arpeggio.next_beat(turn.ends, now, step) }
   @voices.sound(choose(@tones, count, next.pitch))
 }
 
