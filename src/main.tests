@@ -1,5 +1,6 @@
 // These tests run the real main on a simulated network and clock. Their frames are written out
 // here, apart from the server's own encoder.
+import codec
 import tasks
 import server/scenarios { checkpoint, close, send_sigterm, wait, write_bytes }
 
@@ -366,5 +367,127 @@ test "a box that reads nothing for five seconds is disconnected, and the jam goe
 
     _ = send("bob", keyboard + press(64))
     expect send("fresh", subscribe(1)) == welcome + on(0, 64)
+  })
+}
+
+const melody: u8 = 0
+const bass: u8 = 1
+const harmony: u8 = 2
+const arpeggio: u8 = 3
+
+fn role(job: u8, low: u8 = 0, high: u8 = 127, parts: u16 = 1) -> List<u8> {
+  [job, u8(parts >> 8), u8(parts & 0xff), low, high]
+}
+
+fn describe(roles: [List<u8>], step_ms: u8 = 0) -> List<u8> {
+  fields = roles.join([])
+  concat([[u8(2 + fields.size), 'V', step_ms], fields])
+}
+
+test "a band's voices each play their own job, parts and range" {
+  with_server(() => {
+    hello = codec.from_hex("1656000000013c600200023054010002183b020200007f") else panic("bad hex")
+    expect send("box", hello) == welcome
+    _ = send("ann", keyboard + press(36, part: 1))
+    expect receive("box") == on(2, 36)
+    _ = send("ann", press(76, part: 1))
+    expect receive("box") == on(1, 76)
+    _ = send("ann", press(79, part: 1))
+    expect receive("box") == off(1, 76) + on(1, 79)
+
+    _ = send("bob", keyboard + press(55))
+    expect receive("box") == on(0, 67)
+    _ = send("bob", lift(55))
+    expect receive("box") == off(0, 67)
+    _ = send("bob", press(36, part: 9))
+    expect receive("box") == on(3, 36)
+
+    close("ann")
+    wait(100ms)
+    expect receive("box") == off(1, 79) + off(2, 36)
+    send_sigterm()
+    expect receive("box") == off(3, 36) + shutdown
+  })
+}
+
+test "a band that joins late starts with the notes that a pedal holds" {
+  with_server(() => {
+    chord: List<u8> = [40, 60, 67, 79]
+    _ = send("ann", keyboard + pedal(1) + chord.flat_map(pitch => press(pitch)))
+    _ = send("ann", chord.flat_map(pitch => lift(pitch)))
+    hello = describe([role(melody, 72, 96), role(harmony, 48, 96), role(bass, 24, 47)])
+    expect send("box", hello) == welcome + on(0, 79) + on(1, 67) + on(2, 40)
+    _ = send("ann", pedal(0))
+    expect receive("box") == off(0, 79) + off(1, 67) + off(2, 40)
+  })
+}
+
+test "a band may have 1 to 16 voices, and its frame may arrive in pieces" {
+  with_server(() => {
+    hello = describe(List.filled(each(1..=16), role(harmony)))
+    for piece in [hello[..1], hello[1..2]] { expect send("box", piece).is_empty() }
+    expect send("box", hello[2..]) == welcome
+  })
+}
+
+test "a bad lineup is refused" {
+  with_server(() => {
+    bad = each(
+      describe([]),
+      describe(List.filled(17, role(harmony))),
+      describe([role(melody), [bass, 0, 1, 0]]),
+      describe([role(4)]),
+      describe([role(melody, 61, 60)]),
+      describe([role(melody, 0, 128)]),
+      describe([role(arpeggio), role(arpeggio)], step_ms: 50),
+      describe([role(arpeggio)]),
+      describe([role(melody)], step_ms: 50),
+    )
+    reply = write_bytes("box", bad, 1s)
+    expect reply.bytes() == bad_frame
+    expect reply.is_closed()
+  })
+}
+
+test "a long first frame is refused as soon as it can't be a lineup" {
+  with_server(() => {
+    expect send("box", each("\x08", "\x57", "\x0cB")) == bad_frame
+  })
+}
+
+test "a keyboard that sends a lineup, or just its size, loses its notes at once" {
+  with_server(() => {
+    _ = send("box", subscribe(1))
+    _ = send("ann", keyboard + press(60))
+    bad = each(describe([role(melody)]), describe([role(melody), role(bass)]), [12])
+    expect send("ann", bad) == bad_frame
+    expect receive("box") == on(0, 60) + off(0, 60)
+  })
+}
+
+test "a band is released before it's refused for sending anything but a heartbeat" {
+  with_server(() => {
+    hello = describe([role(melody)])
+    _ = send("ann", keyboard + press(60))
+    expect send("box", hello + heartbeat) == welcome + on(0, 60)
+    expect send("box", hello) == off(0, 60) + bad_frame
+  })
+}
+
+test "players who play and leave at once never silence a band's held note, or leave one stuck" {
+  with_server(() => {
+    _ = send("box", describe([role(melody), role(harmony), role(bass)]))
+    _ = send("holder", keyboard + press(84))
+    simulate(only: [], () => tasks.each_index(3, i => {
+      own = u8(60 + i)
+      _ = send("player-{i}", keyboard + press(84) + pedal(1) + press(own) + lift(own))
+      _ = send("player-{i}", pedal(0) + lift(84) + press(own) + press(84))
+      close("player-{i}")
+    }))
+
+    wait(500ms)
+    heard = receive("box")
+    expect sounding_after(heard, 3) == [84]
+    expect not frames_of(heard).has(off(0, 84))
   })
 }

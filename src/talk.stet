@@ -4,10 +4,11 @@ import shared_state
 import sockets { Sockets }
 import tasks
 import server/listener { Connection }
+import ./band { Band }
+import ./follower { Follower }
 import ./hub { Hub, SharedHub, Version }
 import ./jam { Gesture, TooManyNotes }
 import ./sound_box { SoundBox }
-import ./subscription { Subscription }
 import ./voices { Command }
 import ./wire { Goodbye, Request }
 
@@ -45,11 +46,13 @@ pub fn handle_connection(edit connection: Connection) {
   // The jam and the box get what the client sent, unchanged.
   claim before Hub.play(_, _, _, gesture) { last read_request returned :play(gesture) }
   claim before SoundBox.new(subscription) { last read_request returned :box(subscription) }
+  claim before Band.new(lineup) { last read_request returned :band(lineup) }
 
   {
-    match read_request(edit connection) {
+    match read_request(edit connection, is_first: true) {
       :keyboard => serve_keyboard(edit connection)
-      :box(subscription) => serve_box(edit connection, subscription)
+      :box(subscription) => serve_box(edit connection, :box(SoundBox(subscription)))
+      :band(lineup) => serve_box(edit connection, :band(Band(lineup)))
       :heartbeat | :play(_) => fail Goodbye.bad_frame
     }
   } catch Goodbye(reason) {
@@ -57,7 +60,7 @@ pub fn handle_connection(edit connection: Connection) {
   }
 }
 
-fn read_request(edit connection: Connection) -> Request {
+fn read_request(edit connection: Connection, is_first: Bool = false) -> Request {
   // It takes exactly one frame, however the client's bytes were split up.
   claim if succeeds {
     start = old connection.consumed.size
@@ -68,7 +71,13 @@ fn read_request(edit connection: Connection) -> Request {
 
   connection.mark_idle()
   size = connection.read_exact(1)[0]
-  if size > wire.max_body_size { fail Goodbye.bad_frame }
+
+  // Waiting for the rest of a frame that can't be right would leave a keyboard's notes sounding.
+  if size > wire.max_fixed_size {
+    is_lineup = is_first and wire.is_lineup_size(size) and connection.peek(1) == ['V']
+    if not is_lineup { fail Goodbye.bad_frame }
+  }
+
   wire.parse_request(connection.read_exact(size)) else fail Goodbye.bad_frame
 }
 
@@ -98,7 +107,7 @@ fn serve_keyboard(edit connection: Connection) {
     match read_request(edit connection) {
       :heartbeat => {}
       :play(gesture) => seat.play(gesture)
-      :keyboard | :box(_) => fail Goodbye.bad_frame
+      :keyboard | :box(_) | :band(_) => fail Goodbye.bad_frame
     }
 
     // Let the boxes and the other players have a turn, however many frames are waiting.
@@ -107,9 +116,8 @@ fn serve_keyboard(edit connection: Connection) {
   }
 }
 
-fn serve_box(edit connection: Connection, subscription: Subscription) {
+fn serve_box(edit connection: Connection, take box: Follower) {
   limit_backlog(connection.socket)
-  var box = SoundBox(subscription)
   connection.send(wire.welcome)
   feed_box(edit connection, edit box) catch e {
     // A write may have stopped partway through a frame, and anything more would be misread.
@@ -136,9 +144,13 @@ fn limit_backlog(socket: net.Conn) {
 }
 
 // Sends the box its notes until the connection ends.
-fn feed_box(edit connection: Connection, edit box: SoundBox) {
+fn feed_box(edit connection: Connection, edit box: Follower) {
   // The box follows what the hub gives it, and has caught up whenever it waits for more.
   claim before SoundBox.follow(_, followed_jam, _) {
+    last next_version returned some(version) and identical(followed_jam, version.jam.value)
+  }
+
+  claim before Band.follow(_, followed_jam, _) {
     last next_version returned some(version) and identical(followed_jam, version.jam.value)
   }
 

@@ -144,3 +144,20 @@ test "a player's notes are released at once if their connection is reset" {
     expect time_to_receive(box, off(60)) == 0s
   })
 }
+
+test "a band's arpeggio voice steps on time, and stops when one pitch is left" {
+  with_hub(() => {
+    box = join([7, 'V', 50, 3, 0, 1, 48, 71])
+    ann = join(keyboard + on(60))
+    expect time_to_receive(box, on(60)) == 0s
+    ann.add(on(64) + on(67))
+    expect time_to_receive(box, off(60) + on(64)) == 0s
+    for (ended, begun) in [(u8(64), u8(67)), (67, 60), (60, 64)] {
+      expect time_to_receive(box, off(ended) + on(begun)) == 50ms
+    }
+
+    ann.add(off(67) + off(64))
+    expect time_to_receive(box, off(64) + on(60)) == 0s
+    expect time_to_receive(box, heartbeats(1)) == 1s
+  })
+}

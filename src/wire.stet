@@ -1,14 +1,23 @@
 // The binary protocol. A frame is one byte that gives its body's size, and then the body. A body is
 // a letter and its fields, or is empty for a heartbeat.
 import ./jam { Gesture }
+import ./lineup { Job, Lineup, Role }
 import ./music { Part, Pitch, Velocity }
 import ./subscription { PitchRange, Subscription }
 import ./voices { Command, VoiceCount }
 
-pub const max_body_size = 7
+// No body is longer than this, apart from that of a `V`.
+pub const max_fixed_size = 7
+
+const role_size = 5
+
+// Whether a `V` can have a body of this size.
+pub fn is_lineup_size(size: Size) -> Bool {
+  2 + role_size <= size <= 2 + lineup.max_voices * role_size and (size - 2) % role_size == 0
+}
 
 // What a client sends.
-pub type Request = heartbeat | keyboard | box(Subscription) | play(Gesture)
+pub type Request = heartbeat | keyboard | box(Subscription) | band(Lineup) | play(Gesture)
 
 // Why the hub ends a connection.
 pub table Goodbye | code: u8 {
@@ -30,6 +39,12 @@ pub spec fn spells(body: [u8], request: Request) -> Bool {
       and wanted.range.high == high
       and wanted.voices == voices
       and wanted.arpeggio_step == if step == 0 { none } else { Duration.from_ms(step) }
+    :band(wanted) => body is ['V', step, ..]
+      and body.size == 2 + 5 * wanted.roles.size
+      and wanted.arpeggio_step == (if step == 0 { none } else { Duration.from_ms(step) })
+      and every voice, role in wanted.roles {
+        spells_role(body[2 + 5 * voice..7 + 5 * voice], role)
+      }
     :play(:start(part, pitch, velocity)) => body == ['N', part, pitch, velocity]
     :play(:release(part, pitch)) => body == ['R', part, pitch] or body == ['N', part, pitch, 0]
     :play(:pedal_down(part)) => body == ['P', part, 1]
@@ -37,11 +52,21 @@ pub spec fn spells(body: [u8], request: Request) -> Bool {
   }
 }
 
+spec fn spells_role(fields: [u8], role: Role) -> Bool {
+  fields is [job, parts_high, parts_low, low, high]
+    and (job, role.job) is (0, :melody) | (1, :bass) | (2, :harmony) | (3, :arpeggio)
+    and role.parts == 256 * Int(parts_high) + parts_low
+    and role.range.low == low
+    and role.range.high == high
+}
+
 // Returns none if the body isn't a request.
 pub fn parse_request(body: [u8]) -> Request? {
   // Every request comes out as it was sent, and nothing else is taken for one.
   claim every request: Request { (result == request) == spells(body, request) }
-  claim result is none or body.size <= max_body_size
+  claim result is none
+    or body.size <= max_fixed_size
+    or (body[0] == 'V' and is_lineup_size(body.size))
   claim never panics
 
   match body {
@@ -53,6 +78,7 @@ pub fn parse_request(body: [u8]) -> Request? {
       voices: try VoiceCount.of(voices),
       arpeggio_step: if step == 0 { none } else { Duration.from_ms(step) },
     })
+    ['V', step, ..] if is_lineup_size(body.size) => :band(try parse_lineup(step, body[2..]))
 
     // As in MIDI, a start with a velocity of 0 is a release.
     ['R', part, pitch] | ['N', part, pitch, 0] => {
@@ -65,6 +91,34 @@ pub fn parse_request(body: [u8]) -> Request? {
     ['P', part, 1] => :play(:pedal_down(try Part.of(part)))
     else => none
   }
+}
+
+fn parse_lineup(step: u8, fields: [u8]) -> Lineup? {
+  var roles = List<Role>()
+  for voice in 0..fields.size / role_size {
+    roles.push(try parse_role(fields[role_size * voice..role_size * (voice + 1)]))
+  }
+
+  arpeggio_step: Duration? = if step == 0 { none } else { Duration.from_ms(step) }
+  if lineup.is_valid(roles, arpeggio_step) { Lineup { roles, arpeggio_step } } else { none }
+}
+
+fn parse_role(fields: [u8]) -> Role? {
+  [job, parts_high, parts_low, low, high] = fields else return none
+  if low > high { return none }
+  Role {
+    job: try job_of(job),
+    parts: (u16(parts_high) << 8) | parts_low,
+    range: PitchRange { low: try Pitch.of(low), high: try Pitch.of(high) },
+  }
+}
+
+table job_of(code: u8) -> Job? {
+  0    => :melody
+  1    => :bass
+  2    => :harmony
+  3    => :arpeggio
+  else => none
 }
 
 pub const heartbeat: List<u8> = frame([])

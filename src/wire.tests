@@ -2,9 +2,10 @@ test "any bytes are either refused or are a request of the right size" (
   kind: u8,
   fields: List<u8>,
 ) {
-  letter = each(kind, 'K', 'B', 'N', 'R', 'P')
+  letter = each(kind, 'K', 'B', 'N', 'R', 'P', 'V')
   if parse_request(concat([[letter], fields])) is not none {
     expect (letter, fields.size) is ('K', 0) | ('B', 6) | ('N', 3) | ('R', 2) | ('P', 2)
+      or (letter == 'V' and fields.size % 5 == 1 and 6 <= fields.size <= 81)
   }
 }
 
@@ -29,4 +30,12 @@ test "a box's fields come out as they were sent" (
   body = concat([['B'], parts.be_bytes(), [range.low, range.high, voices, step_ms]])
   arpeggio_step: Duration? = if step_ms > 0 { 1ms * step_ms } else { none }
   expect parse_request(body) == :box(Subscription { parts, range, voices, arpeggio_step })
+}
+
+test "each voice's fields come out as they were sent" (parts: u16, range: PitchRange) {
+  jobs: List<Job> = [:melody, :bass, :harmony, :arpeggio]
+  fields = List.filled_by(4, job => concat([[u8(job)], parts.be_bytes(), [range.low, range.high]]))
+  roles = jobs.map(job => Role { job, parts, range })
+  expect parse_request(concat([['V', 255], fields.join([])]))
+    == :band(Lineup { roles, arpeggio_step: 255ms })
 }
