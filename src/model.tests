@@ -2,26 +2,15 @@
 // calls none of the hub's code.
 import random
 import ./jam { Jam }
-import ./music { Part, Pitch, Velocity }
+import ./music { Pitch }
+import ./random_jam { Hands, Held, Key, Pace, take_step }
 import ./sound_box { SoundBox }
 import ./subscription { PitchRange, Subscription }
 import ./voices { Command, VoiceCount }
 
-// There are few players, parts and pitches, so that notes often meet and fold onto each other.
-const pitches: List<Int> = [36, 48, 52, 57, 60, 64, 67, 72, 76, 93]
 const ranges: List<(Int, Int)> = [(0, 127), (48, 72), (60, 71), (60, 67)]
 
-data Key { player: Int, part: Int, pitch: Int }
-
-// A note is new until the box has followed the jam.
-data Held { key: Key, velocity: Int, is_down: Bool = true, is_new: Bool = true }
-
-type Model { low: Int, high: Int, held: List<Held> = [], pedals: List<(Int, Int)> = [] }
-
-fn Model.drop_unheld(edit self) {
-  pedals = @pedals
-  @held.retain(note => note.is_down or pedals.has((note.key.player, note.key.part)))
-}
+type Model { low: Int, high: Int, hands: Hands = Hands {} }
 
 // The box plays parts 0 and 1.
 fn Model.place(self, key: Key) -> Int? {
@@ -32,7 +21,7 @@ fn Model.place(self, key: Key) -> Int? {
 
 // The pitches that the box could play, best first.
 fn Model.ranking(self) -> List<Int> {
-  notes = @held.filter(note => @place(note.key) is not none)
+  notes = @hands.held.filter(note => @place(note.key) is not none)
   if notes.is_empty() { return [] }
   down = notes.filter(note => note.is_down)
   melody = (if down.is_empty() { notes } else { down }).sorted_by(note => -note.key.pitch)[0]
@@ -46,7 +35,7 @@ fn Model.ranking(self) -> List<Int> {
 }
 
 fn Model.newest_at(self, pitch: Int) -> Held {
-  @held.last_where(note => @place(note.key) == pitch) else panic("nobody holds this pitch")
+  @hands.held.last_where(note => @place(note.key) == pitch) else panic("nobody holds this pitch")
 }
 
 // A synthesizer that objects to any command that makes no sense.
@@ -89,49 +78,6 @@ fn Synth.hear(edit self, commands: [Command], model: Model) {
   expect attacks.sorted() == struck.map(pitch => (pitch, model.newest_at(pitch).velocity))
 }
 
-// Has a random player do the same random thing in both.
-fn take_step(edit rng: random.Rng, edit jam: Jam, edit model: Model) {
-  key = Key { player: rng.below(3), part: rng.below(3), pitch: pitches[rng.below(pitches.size)] }
-  match rng.below(20) {
-    0..=6 => {
-      velocity = 1 + rng.below(127)
-      jam.play(key.player, :start(Part(key.part), Pitch(key.pitch), Velocity(velocity)))
-      model.held.retain(note => note.key != key)
-      model.held.push(Held { key, velocity })
-    }
-    7..=14 => {
-      lifted = rng.choice(model.held.map(note => note.key) + [key]) else key
-      jam.play(lifted.player, :release(Part(lifted.part), Pitch(lifted.pitch)))
-      for edit note in model.held {
-        if note.key == lifted { note.is_down = false }
-      }
-    }
-    15 | 16 => {
-      jam.play(key.player, :pedal_down(Part(key.part)))
-      model.pedals.push((key.player, key.part))
-    }
-    17 | 18 => {
-      jam.play(key.player, :pedal_up(Part(key.part)))
-      model.pedals.retain(pedal => pedal != (key.player, key.part))
-    }
-    else => {
-      jam.leave(key.player)
-      model.held.retain(note => note.key.player != key.player)
-      model.pedals.retain(pedal => pedal.0 != key.player)
-    }
-  }
-
-  model.drop_unheld()
-}
-
-// How many changes a box may miss before it first follows the jam, and each time after that.
-table Pace    | first_missed: Int | later_missed: Int {
-  follows_all | 0                 | 0
-  joins_late  | 60                | 0
-  skips_a_few | 3                 | 3
-  skips_many  | 30                | 30
-}
-
 test "a box follows the rules through a random jam" (seed: u64, wants_arpeggios: Bool, pace: Pace) {
   var rng = random.new(seed)
   (low, high) = ranges[rng.below(ranges.size)]
@@ -150,11 +96,11 @@ test "a box follows the rules through a random jam" (seed: u64, wants_arpeggios:
     before = synth.sounding()
     had_arpeggio = wants_arpeggios and model.ranking().size > count
     missed = rng.below(1 + if round == 0 { pace.first_missed } else { pace.later_missed })
-    for _ in 0..=missed { take_step(edit rng, edit jam, edit model) }
+    for _ in 0..=missed { take_step(edit rng, edit jam, edit model.hands) }
 
     synth.hear(box.follow(jam, now), model)
-    has_new_note = model.held.any(note => note.is_new and model.place(note.key) is not none)
-    for edit note in model.held { note.is_new = false }
+    has_new_note = model.hands.held.any(note => note.is_new and model.place(note.key) is not none)
+    for edit note in model.hands.held { note.is_new = false }
     ranking = model.ranking()
     sounding = synth.sounding()
 
