@@ -35,7 +35,7 @@ fn arpeggio_of(wanted: Lineup) -> Arpeggio? {
 
 // Returns the commands that bring the box up to date with the jam, however much has happened.
 pub fn Band.follow(edit self, jam: Jam, now: MonotonicTime) -> List<Command> {
-  notes = jam.notes
+  notes = without_doubles(jam.notes)
   has_new_note = notes.any(note => {
     note.strike > @last_strike and @voices.any(voice => voice.can_play(note))
   })
@@ -51,6 +51,23 @@ pub fn Band.follow(edit self, jam: Jam, now: MonotonicTime) -> List<Command> {
   tones = List.filled_by(next.size, at => tone_on(@voices[at], next[at], notes, @last_strike))
   @last_strike = jam.last_strike
   sound(edit @pitches, tones)
+}
+
+// Leaves out each note that a newer one stands for, with the same part and pitch. Every voice goes
+// through these notes, and a full jam has each of them four times over.
+fn without_doubles(notes: [Note]) -> List<Note> {
+  // 0 if no newer note is held there, 1 if only by a pedal, and 2 if by a key.
+  var holds = [[u8(0); 128]; 16], kept = List<Note>()
+  for note in reverse notes {
+    hold: u8 = if note.is_key_down { 2 } else { 1 }
+    if hold > holds[note.part][note.pitch] {
+      holds[note.part][note.pitch] = hold
+      kept.push(note)
+    }
+  }
+
+  kept.reverse()
+  kept
 }
 
 // Takes the tones that are left for the arpeggio's voice, and returns the pitch that it should

@@ -170,6 +170,47 @@ fn check_full_hub(port: net.Port, take keyboards: List<Client>) {
   }
 }
 
+// The same, with boxes that describe 16 voices for part 0: a melody, 7 basses and 8 of harmony.
+fn check_full_hub_of_bands(port: net.Port, take keyboards: List<Client>) {
+  var hello: List<u8> = [82, 'V', 0], pitches = List<u8>()
+  for voice in 0..16 {
+    (job, pitch) = match voice {
+      0 => (0, 126)
+      1..=7 => (1, voice)
+      else => (2, 133 - voice)
+    }
+
+    hello.extend([u8(job), 0, 1, 0, 127])
+    pitches.push(u8(pitch))
+  }
+
+  var boxes = List<Client>()
+  for _ in 0..box_count {
+    var box = join(port, hello)
+    for voice, pitch in pitches { box.await_frame(['N', u8(voice), pitch, 100]) }
+    boxes.push(box)
+    for keyboard in keyboards { keyboard.socket.add([0]) }
+  }
+
+  // For a moment, the old melody takes the harmony voice that has the oldest note.
+  keyboards[0].socket.add([4, 'N', 0, 127, 100, 3, 'R', 0, 127])
+  for edit box in boxes {
+    box.await_frame(['R', 0, 126])
+    box.await_frame(['R', 15, 118])
+    box.await_frame(['N', 0, 127, 100])
+    box.await_frame(['N', 15, 126, 100])
+    box.await_frame(['R', 0, 127])
+    box.await_frame(['R', 15, 126])
+    box.await_frame(['N', 0, 126, 100])
+    box.await_frame(['N', 15, 118, 100])
+  }
+
+  keyboards.clear()
+  for edit box in boxes {
+    for voice, pitch in pitches { box.await_frame(['R', u8(voice), pitch]) }
+  }
+}
+
 // Returns the median time that a note takes to get from the keyboard to the box.
 fn time_notes(keyboard: Client, edit box: Client) -> Duration {
   var times = List<Duration>()
@@ -226,6 +267,10 @@ fn main() {
   check_backlogs(port, keyboards)
   hold_chords(port, keyboards)
   check_full_hub(port, keyboards)
+
+  next_keyboards = join_keyboards(port)
+  hold_chords(port, next_keyboards)
+  check_full_hub_of_bands(port, next_keyboards)
   check_heartbeat_flood(port)
 
   if exec.stop(server, :term, 10s) is not :exited(0) { panic("the server didn't stop cleanly") }
