@@ -18,6 +18,10 @@ pub data Role {
   range: PitchRange,
 }
 
+spec fn Role.has_part(self, part: Part) -> Bool { has_bit(@parts, part) }
+
+spec fn has_bit(parts: u16, part: Part) -> Bool { (parts & (u16(1) << part)) != 0 }
+
 // How many semitones a pitch has to move to be in the voice's range, or none if it can't be.
 fn Role.distance(self, pitch: Pitch) -> Int? { (Int(try @range.fold(pitch)) - pitch).abs() }
 
@@ -41,12 +45,38 @@ pub fn is_valid(roles: [Role], arpeggio_step: Duration?) -> Bool {
     and roles.count(role => role.job == :arpeggio) == if arpeggio_step is none { 0 } else { 1 }
 }
 
+// The pitch at which a voice with this role plays a note, by the rule in README.md.
+pub spec fn Lineup.place(self, role: Role, part: Part, pitch: Pitch) -> Pitch? {
+  if not role.has_part(part) { return none }
+  placed = try role.range.fold(pitch)
+  is_outside = (role.job == :melody and pitch < role.range.low)
+    or (role.job == :bass and pitch > role.range.high)
+  has_better_fit = any other in @roles {
+    other.has_part(part)
+      and other.range.fold(pitch) is some(nearer)
+      and (Int(nearer) - pitch).abs() < (Int(placed) - pitch).abs()
+  }
+
+  if is_outside and has_better_fit { none } else { placed }
+}
+
 // The parts on which a voice with this role can play a pitch.
 fn Lineup.parts_for(self, role: Role, pitch: Pitch) -> u16 {
+  claim every part: Part {
+    has_bit(result, part) == (@place(role, part, pitch) is not none)
+  }
+
   distance = role.distance(pitch) else return 0
   if not role.gives_way(pitch) { return role.parts }
   var parts = role.parts
-  for other in @roles {
+  for at, other in @roles {
+    invariant every part: Part {
+      has_bit(parts, part)
+        == (role.has_part(part) and every done in @roles[..at] {
+          not (done.has_part(part) and done.distance(pitch) is some(less) and less < distance)
+        })
+    }
+
     if other.distance(pitch) is some(less) and less < distance { parts &= ~other.parts }
   }
 
@@ -56,11 +86,31 @@ fn Lineup.parts_for(self, role: Role, pitch: Pitch) -> u16 {
 // What one voice can play. That depends on all the others, so it's worked out once for each pitch.
 pub type Voice { pub readonly job: Job, parts: [u16; 128], landings: [Pitch?; 128] }
 
-pub fn Lineup.voices(self) -> List<Voice> { @roles.map(role => @voice(role)) }
+// Whether the voice has the role's job, and plays each note where the role does.
+pub spec fn Lineup.describes(self, role: Role, voice: Voice) -> Bool {
+  voice.job == role.job and every part: Part {
+    every pitch: Pitch { voice.place(part, pitch) == @place(role, part, pitch) }
+  }
+}
+
+pub fn Lineup.voices(self) -> List<Voice> {
+  claim result.size == @roles.size and every at, role in @roles { @describes(role, result[at]) }
+
+  @roles.map(role => @voice(role))
+}
 
 fn Lineup.voice(self, role: Role) -> Voice {
+  claim @describes(role, result)
+
   var voice = Voice { job: role.job, parts: [0; 128], landings: [none; 128] }
   for pitch in 0..128 {
+    invariant every done: Pitch {
+      if done < pitch {
+        voice.parts[done] == @parts_for(role, done)
+          and voice.landings[done] == role.range.fold(done)
+      }
+    }
+
     voice.parts[pitch] = @parts_for(role, Pitch(pitch))
     voice.landings[pitch] = role.range.fold(Pitch(pitch))
   }
@@ -78,4 +128,19 @@ pub fn Voice.can_play(self, note: Note) -> Bool { @place(note.part, note.pitch) 
 // Whether the note is heard on this voice while it sounds that pitch.
 pub fn Voice.carries(self, note: Note, sounding: Pitch?) -> Bool {
   sounding is not none and @place(note.part, note.pitch) == sounding
+}
+
+// No note is lost because voices give way to each other.
+pub proof fn some_voice_plays(wanted: Lineup, role: Role, part: Part, pitch: Pitch) {
+  require wanted.roles.has(role) and role.has_part(part) and role.range.fold(pitch) is not none
+  claim any player in wanted.roles { wanted.place(player, part, pitch) is not none }
+  decreases role.distance(pitch) else 0
+
+  if wanted.roles.first_where(
+    other => other.has_part(part)
+      and other.distance(pitch) is some(less)
+      and less < (role.distance(pitch) else 0)
+  ) is some(better) {
+    some_voice_plays(wanted, better, part, pitch)
+  }
 }
