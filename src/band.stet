@@ -1,16 +1,22 @@
 // Follows the jam for a box that has given each of its voices a job.
 import ./arpeggio { next_beat, next_up }
-import ./casting
-import ./jam { Jam, Note }
+import ./casting { is_carrying, is_first_melody_voice, is_heard_steadily, is_melody }
+import ./jam { Jam, Note, is_oldest_first }
 import ./lineup { Lineup, Voice }
-import ./music { Pitch, Tone }
-import ./voices { Command }
+import ./music { Part, Pitch, Tone }
+import ./voices { Command, are_distinct, has_pitch, obeyed }
 
 type Arpeggio {
   voice: Size,
   step: Duration,
   tones: List<Tone> = [],            // the pitches that it has
   turn_ends: MonotonicTime? = none,  // none unless there are several
+}
+  claim are_distinct(@tones) and (@turn_ends is not none) == (@tones.size > 1)
+
+// Whether the voice sounds one of the tones, or is silent because there are none.
+spec fn Arpeggio.allows(self, sounding: Pitch?) -> Bool {
+  if sounding is some(pitch) { has_pitch(@tones, pitch) } else { @tones.is_empty() }
 }
 
 pub type Band {
@@ -19,8 +25,30 @@ pub type Band {
   last_strike: Int = 0,   // the jam's latest strike when the box last followed it
   arpeggio: Arpeggio?,    // none if no voice has that job
 }
+  // A box never has more sounding notes than it has voices.
+  claim @pitches.size == @voices.size and @voices.size <= lineup.max_voices
+  claim every at, voice in @voices { (voice.job == :arpeggio) == (@arpeggio?.voice == at) }
+  claim if @arpeggio is some(arpeggio) {
+    arpeggio.voice < @pitches.size and arpeggio.allows(@pitches[arpeggio.voice])
+  }
+
+spec fn Band.is_heard(self, note: Note) -> Bool {
+  any at in 0..@voices.size {
+    at < @pitches.size and @voices[at].carries(note, @pitches[at])
+  }
+}
+
+spec fn is_any_new(voices: [Voice], notes: [Note], last_strike: Int) -> Bool {
+  any note in notes {
+    note.strike > last_strike and any voice in voices { voice.can_play(note) }
+  }
+}
 
 pub fn Band.new(wanted: Lineup) -> Band {
+  claim result.voices.size == wanted.roles.size and result.last_strike == 0
+  claim every at, role in wanted.roles { wanted.describes(role, result.voices[at]) }
+  claim every slot in result.pitches { slot is none }
+
   Band {
     voices: wanted.voices(),
     pitches: List.filled(wanted.roles.size, none),
@@ -35,6 +63,47 @@ fn arpeggio_of(wanted: Lineup) -> Arpeggio? {
 
 // Returns the commands that bring the box up to date with the jam, however much has happened.
 pub fn Band.follow(edit self, jam: Jam, now: MonotonicTime) -> List<Command> {
+  claim never panics
+  claim obeyed(old @pitches, result) == @pitches
+  claim identical(@voices, old @voices) and @last_strike == jam.last_strike
+
+  // Nothing is stuck: a voice only sounds a note that somebody holds, and that it can play.
+  claim every at, voice in @voices {
+    @pitches[at] is none or is_carrying(voice, @pitches[at], jam.notes)
+  }
+
+  // The arpeggio voice has the notes that it can play and that no other voice has.
+  claim if @arpeggio is some(arpeggio) {
+    every pitch: Pitch {
+      has_pitch(arpeggio.tones, pitch) == any note in jam.notes {
+        @voices[arpeggio.voice].carries(note, pitch)
+          and not is_heard_steadily(@voices, @pitches, note)
+      }
+    }
+  }
+
+  // No voice is silent while a note that it can play goes unheard, or waits for its turn.
+  claim every at, voice in @voices {
+    every note in jam.notes {
+      if @pitches[at] is none and voice.can_play(note) {
+        is_heard_steadily(@voices, @pitches, note)
+      }
+    }
+  }
+
+  // After a new note, the first melody voice sounds the melody of the notes that it can play.
+  spec is_struck = is_any_new(old @voices, jam.notes, old @last_strike)
+  claim every at, voice in @voices {
+    if is_struck and is_first_melody_voice(@voices, at) {
+      is_melody(voice, @pitches[at], jam.notes)
+    }
+  }
+
+  // Nothing else silences a note that was heard and is still held.
+  claim is_struck or every note in jam.notes {
+    if (old self).is_heard(note) { @is_heard(note) }
+  }
+
   notes = without_doubles(jam.notes)
   has_new_note = notes.any(note => {
     note.strike > @last_strike and @voices.any(voice => voice.can_play(note))
@@ -42,23 +111,82 @@ pub fn Band.follow(edit self, jam: Jam, now: MonotonicTime) -> List<Command> {
 
   var next = copy @pitches
   casting.cast(@voices, edit next, notes, has_new_note)
+  spec steady = next
+  prove has_new_note == is_struck
+  prove every at, voice in @voices {
+    if is_struck and is_first_melody_voice(@voices, at) { is_melody(voice, next[at], jam.notes) }
+  } by {
+    same_melody(voice, next[at], notes, jam.notes)
+  }
+
   if edit @arpeggio is some(arpeggio) {
     at = arpeggio.voice
     next[at] =
       arpeggio.follow(casting.left_over(@voices, next, notes, at), next[at], has_new_note, now)
   }
 
+  prove every note: Note {
+    is_heard_steadily(@voices, next, note) == is_heard_steadily(@voices, steady, note)
+  }
+
+  prove if @arpeggio is some(arpeggio) {
+    every note in notes {
+      if @voices[arpeggio.voice].place(note.part, note.pitch) is some(pitch) {
+        has_pitch(arpeggio.tones, pitch) or is_heard_steadily(@voices, steady, note)
+      }
+    }
+  }
+
+  prove every at, voice in @voices {
+    every note in notes {
+      if next[at] is none and voice.can_play(note) { is_heard_steadily(@voices, next, note) }
+    }
+  }
+
+  prove every at, voice in @voices {
+    every note in jam.notes {
+      if next[at] is none and voice.can_play(note) { is_heard_steadily(@voices, next, note) }
+    }
+  }
+
   tones = List.filled_by(next.size, at => tone_on(@voices[at], next[at], notes, @last_strike))
   @last_strike = jam.last_strike
-  sound(edit @pitches, tones)
+  commands = sound(edit @pitches, tones)
+  prove @pitches == next
+  commands
 }
 
 // Leaves out each note that a newer one stands for, with the same part and pitch. Every voice goes
 // through these notes, and a full jam has each of them four times over.
 fn without_doubles(notes: [Note]) -> List<Note> {
+  proved require is_oldest_first(notes)
+  claim is_oldest_first(result) and every note in result { notes.has(note) }
+  claim every note in notes {
+    any other in result { stands_for(other, note) }
+  }
+
   // 0 if no newer note is held there, 1 if only by a pedal, and 2 if by a key.
   var holds = [[u8(0); 128]; 16], kept = List<Note>()
-  for note in reverse notes {
+  for at, note in reverse notes {
+    invariant every other in kept { notes[at..].has(other) }
+    invariant every later in 0..kept.size {
+      every earlier in 0..later { kept[earlier].strike > kept[later].strike }
+    }
+
+    invariant every done in notes[at..] {
+      any other in kept { stands_for(other, done) }
+    }
+
+    invariant every part: Part {
+      every pitch: Pitch {
+        holds[part][pitch] == 0 or any other in kept {
+          other.part == part
+            and other.pitch == pitch
+            and (other.is_key_down or holds[part][pitch] == 1)
+        }
+      }
+    }
+
     hold: u8 = if note.is_key_down { 2 } else { 1 }
     if hold > holds[note.part][note.pitch] {
       holds[note.part][note.pitch] = hold
@@ -70,6 +198,22 @@ fn without_doubles(notes: [Note]) -> List<Note> {
   kept
 }
 
+spec fn stands_for(newer: Note, note: Note) -> Bool {
+  newer.part == note.part
+    and newer.pitch == note.pitch
+    and newer.strike >= note.strike
+    and (newer.is_key_down or not note.is_key_down)
+}
+
+proof fn same_melody(voice: Voice, sounding: Pitch?, kept: [Note], notes: [Note]) {
+  require every note in kept { notes.has(note) }
+  require every note in notes {
+    any other in kept { stands_for(other, note) }
+  }
+
+  claim if is_melody(voice, sounding, kept) { is_melody(voice, sounding, notes) }
+}
+
 // Takes the tones that are left for the arpeggio's voice, and returns the pitch that it should
 // sound.
 fn Arpeggio.follow(
@@ -79,6 +223,12 @@ fn Arpeggio.follow(
   has_new_note: Bool,
   now: MonotonicTime,
 ) -> Pitch? {
+  proved require are_distinct(tones)
+  claim @tones == old tones and @voice == old @voice and @allows(result)
+  claim if not has_new_note and sounding is some(pitch) and has_pitch(@tones, pitch) {
+    result == pitch
+  }
+
   // A new note that makes a lone pitch into an arpeggio needn't wait. One that joins a running
   // arpeggio does, and leaves the beat alone.
   is_beginning = has_new_note and @turn_ends is none
@@ -93,6 +243,31 @@ pub fn Band.next_step(self) -> MonotonicTime? { @arpeggio?.turn_ends }
 
 // If a turn is over, gives the next one to the next pitch up, or after the highest to the lowest.
 pub fn Band.step_arpeggio(edit self, now: MonotonicTime) -> List<Command> {
+  claim never panics
+  claim obeyed(old @pitches, result) == @pitches
+  claim identical(@voices, old @voices) and @last_strike == old @last_strike
+  claim @arpeggio?.tones == (old @arpeggio)?.tones
+
+  // A step moves only the arpeggio voice, and only when it's due.
+  claim every at, voice in @voices { voice.job == :arpeggio or @pitches[at] == (old @pitches)[at] }
+  spec is_due = (old self).next_step() is some(end) and now >= end
+  claim is_due or (result.is_empty() and identical(self, old self))
+
+  // No tone is passed over.
+  claim if is_due {
+    @arpeggio is some(after)
+      and (old @pitches)[after.voice] is some(ended)
+      and @pitches[after.voice] is some(begun)
+      and begun != ended
+      and every tone in after.tones {
+        if tone.pitch > ended {
+          ended < begun <= tone.pitch
+        } else {
+          begun > ended or begun <= tone.pitch
+        }
+      }
+  }
+
   edit arpeggio = @arpeggio else return []
   due = arpeggio.turn_ends else return []
   if now < due { return [] }
@@ -114,6 +289,10 @@ fn tone_on(voice: Voice, sounding: Pitch?, notes: [Note], last_strike: Int) -> T
 
 // Returns the commands that release everything, for when the box is about to be disconnected.
 pub fn Band.silence(edit self) -> List<Command> {
+  claim never panics
+  claim obeyed(old @pitches, result) == @pitches
+  claim every slot in @pitches { slot is none }
+
   if edit @arpeggio is some(arpeggio) {
     arpeggio.tones = []
     arpeggio.turn_ends = none
@@ -124,8 +303,17 @@ pub fn Band.silence(edit self) -> List<Command> {
 
 // Gives each voice its tone, and returns the difference: the releases, and then the attacks.
 fn sound(edit pitches: List<Pitch?>, tones: [Tone?]) -> List<Command> {
+  proved require tones.size == pitches.size <= lineup.max_voices
+  claim obeyed(old pitches, result) == pitches
+  claim pitches.size == tones.size and every voice, tone in tones { pitches[voice] == tone?.pitch }
+
   var commands = List<Command>()
   for voice, tone in tones {
+    invariant obeyed(old pitches, commands) == pitches and pitches.size == tones.size
+    invariant every done in 0..voice {
+      pitches[done] is none or pitches[done] == tones[done]?.pitch
+    }
+
     if pitches[voice] is some(pitch) and tone?.pitch != pitch {
       pitches[voice] = none
       commands.push(:release(u8(voice), pitch))
@@ -133,6 +321,11 @@ fn sound(edit pitches: List<Pitch?>, tones: [Tone?]) -> List<Command> {
   }
 
   for voice, wanted in tones {
+    invariant obeyed(old pitches, commands) == pitches and pitches.size == tones.size
+    invariant every at in 0..tones.size {
+      pitches[at] == tones[at]?.pitch or (at >= voice and pitches[at] is none)
+    }
+
     tone = wanted else continue
     if pitches[voice] is none {
       pitches[voice] = tone.pitch
