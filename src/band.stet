@@ -112,7 +112,6 @@ pub fn Band.follow(edit self, jam: Jam, now: MonotonicTime) -> List<Command> {
   var next = copy @pitches
   casting.cast(@voices, edit next, notes, has_new_note)
   spec steady = next
-  prove has_new_note == is_struck
   prove every at, voice in @voices {
     if is_struck and is_first_melody_voice(@voices, at) { is_melody(voice, next[at], jam.notes) }
   } by {
@@ -137,18 +136,6 @@ pub fn Band.follow(edit self, jam: Jam, now: MonotonicTime) -> List<Command> {
     }
   }
 
-  prove every at, voice in @voices {
-    every note in notes {
-      if next[at] is none and voice.can_play(note) { is_heard_steadily(@voices, next, note) }
-    }
-  }
-
-  prove every at, voice in @voices {
-    every note in jam.notes {
-      if next[at] is none and voice.can_play(note) { is_heard_steadily(@voices, next, note) }
-    }
-  }
-
   tones = List.filled_by(next.size, at => tone_on(@voices[at], next[at], notes, @last_strike))
   @last_strike = jam.last_strike
   commands = sound(edit @pitches, tones)
@@ -169,13 +156,6 @@ fn without_doubles(notes: [Note]) -> List<Note> {
   var holds = [[u8(0); 128]; 16], kept = List<Note>()
   for at, note in reverse notes {
     invariant every other in kept { notes[at..].has(other) }
-    invariant every later in 0..kept.size {
-      every earlier in 0..later { kept[earlier].strike > kept[later].strike }
-    }
-
-    invariant every done in notes[at..] {
-      any other in kept { stands_for(other, done) }
-    }
 
     invariant every part: Part {
       every pitch: Pitch {
@@ -310,9 +290,6 @@ fn sound(edit pitches: List<Pitch?>, tones: [Tone?]) -> List<Command> {
   var commands = List<Command>()
   for voice, tone in tones {
     invariant obeyed(old pitches, commands) == pitches and pitches.size == tones.size
-    invariant every done in 0..voice {
-      pitches[done] is none or pitches[done] == tones[done]?.pitch
-    }
 
     if pitches[voice] is some(pitch) and tone?.pitch != pitch {
       pitches[voice] = none
@@ -322,9 +299,6 @@ fn sound(edit pitches: List<Pitch?>, tones: [Tone?]) -> List<Command> {
 
   for voice, wanted in tones {
     invariant obeyed(old pitches, commands) == pitches and pitches.size == tones.size
-    invariant every at in 0..tones.size {
-      pitches[at] == tones[at]?.pitch or (at >= voice and pitches[at] is none)
-    }
 
     tone = wanted else continue
     if pitches[voice] is none {

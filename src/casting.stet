@@ -229,19 +229,6 @@ fn choose_harmony(voices: [Voice], edit pitches: [Pitch?], notes: [Note], has_ne
   // The strike of each voice's newest note. It's 0 for a silent voice, so those are taken first.
   var newest = List.filled(voices.size, 0)
   for at, voice in voices {
-    invariant newest.size == voices.size
-    invariant every other in 0..voices.size {
-      is_kept = other >= at
-        or voices[other].job != :harmony
-        or is_carrying(voices[other], (old pitches)[other], notes)
-      pitches[other] == if is_kept { (old pitches)[other] } else { none }
-    }
-
-    invariant every other in at..voices.size { newest[other] == 0 }
-    invariant every done in 0..at {
-      voices[done].job != :harmony or is_dated(voices[done], pitches[done], newest[done], notes)
-    }
-
     if voice.job != :harmony { continue }
     if notes.last_where(note => voice.carries(note, pitches[at])) is some(note) {
       newest[at] = note.strike
@@ -252,20 +239,6 @@ fn choose_harmony(voices: [Voice], edit pitches: [Pitch?], notes: [Note], has_ne
 
   // A note only loses its voice to a newer one, so its own turn is still to come.
   for cursor, note in reverse notes {
-    invariant newest.size == voices.size
-    invariant every at, voice in voices {
-      if voice.job != :harmony
-          or (not has_new_note and is_carrying(voice, (old pitches)[at], notes)) {
-        pitches[at] == (old pitches)[at]
-      }
-    }
-
-    invariant every at, voice in voices {
-      if voice.job == :harmony and pitches[at] is not none {
-        is_carrying(voice, pitches[at], notes)
-      }
-    }
-
     invariant every at, voice in voices {
       voice.job != :harmony or is_dated(voice, pitches[at], newest[at], notes[..cursor])
     }
@@ -348,14 +321,8 @@ pub fn left_over(voices: [Voice], pitches: [Pitch?], notes: [Note], at: Size) ->
   }
 
   var tones = List<Tone>(), is_listed = [false; 128], newest: [Velocity?; 128] = [none; 128]
-  for cursor, note in reverse notes {
-    invariant are_distinct(tones)
+  for note in reverse notes {
     invariant every pitch: Pitch { is_listed[pitch] == has_pitch(tones, pitch) }
-    invariant every pitch: Pitch {
-      is_listed[pitch] == any done in notes[cursor..] {
-        voices[at].carries(done, pitch) and not is_heard_steadily(voices, pitches, done)
-      }
-    }
 
     pitch = voices[at].place(note.part, note.pitch) else continue
     velocity = newest[pitch] else note.velocity

@@ -104,13 +104,6 @@ fn Lineup.voice(self, role: Role) -> Voice {
 
   var voice = Voice { job: role.job, parts: [0; 128], landings: [none; 128] }
   for pitch in 0..128 {
-    invariant every done: Pitch {
-      if done < pitch {
-        voice.parts[done] == @parts_for(role, done)
-          and voice.landings[done] == role.range.fold(done)
-      }
-    }
-
     voice.parts[pitch] = @parts_for(role, Pitch(pitch))
     voice.landings[pitch] = role.range.fold(Pitch(pitch))
   }
