@@ -205,6 +205,8 @@ fn check_full_hub_of_bands(port: net.Port, take keyboards: List<Client>) {
     box.await_frame(['N', 15, 118, 100])
   }
 
+  // Each keyboard that leaves is another change for every box, which is slow in a test's build.
+  boxes.truncate(8)
   keyboards.clear()
   for edit box in boxes {
     for voice, pitch in pitches { box.await_frame(['R', u8(voice), pitch]) }
