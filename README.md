@@ -18,11 +18,32 @@ The box starts C and E, gives E's voice to G, and is then told to release both:
 
     04 4e 00 3c 64 04 4e 01 40 64 03 52 01 40 04 4e 01 43 64 03 52 00 3c 03 52 01 43
 
-## What a box plays
+A box with unlike voices can describe each one. This one has a melody voice for pitches 72 to 96, a harmony voice for 48 to 96 and a bass voice for 24 to 47. The keyboard plays 36, 64 and 100.
+
+    exec 3<>/dev/tcp/127.0.0.1/9000 4<>/dev/tcp/127.0.0.1/9000
+    printf '\x11V\x00\x00\x00\x01\x48\x60\x02\x00\x01\x30\x60\x01\x00\x01\x18\x2f' >&3; head -c 2 <&3 >/dev/null
+    printf '\x01K\x04N\x00\x24\x64\x04N\x00\x40\x64\x04N\x00\x64\x64' >&4; head -c 2 <&4 >/dev/null
+    exec 4>&-; head -c 27 <&3 | od -An -tx1 -w27; exec 3>&-
+
+The bass starts 36, the harmony 64 and the melody 88, which is 100 folded down. Then all three are released:
+
+    04 4e 02 24 64 04 4e 01 40 64 04 4e 00 58 64 03 52 00 58 03 52 01 40 03 52 02 24
+
+## What a `B` box plays
 - **Folding.** A note outside the box's range moves into it by as few octaves as it takes. Notes that land on one pitch share a voice, which sounds while any of them is held.
 - **Choosing.** At each new note the box keeps the melody, then the bass, then the newest of the rest. The melody is the highest key that's down, or if none is, the highest note that a pedal holds. The bass is the lowest note held by a key or a pedal. Both go by the pitch that was played, before folding.
 - **Releasing.** A release frees a voice only if nobody holds its pitch any more. The best note that's waiting then gets it.
 - **Arpeggios.** If the box asks, and there are more pitches than voices, all the voices but one keep the best notes. The other notes take turns on the last, from low to high.
+
+## What a `V` box plays
+Each voice plays notes on its own parts, folded into its own range. But a melody voice can't play a note below its range if another voice has that part and fits the note with fewer octaves. Nor can a bass voice play such a note above its range. So ranges can split a keyboard.
+
+A held note is *heard* on a voice that can play it and is sounding the pitch where it lands. Two voices may sound one pitch. A *new note* is one just struck that some voice can play. At each change, the hub decides in this order:
+1. **Melody and bass.** Such a voice keeps its pitch while a note is heard on it, unless there's a new note, when they all choose afresh. Melody voices choose first and then bass voices, each by number. Each takes the melody or the bass, as defined above, of the notes that it can play and that aren't heard on another melody or bass voice.
+2. **Harmony.** These voices count only the notes that aren't heard on melody or bass voices. Each keeps its pitch while one of those is heard on it. Then, newest first, each of the rest takes the lowest-numbered silent harmony voice that can play it. If there's none, and there's a new note, it takes the one of those that can play it whose newest note is oldest, if that's older than itself.
+3. **Arpeggio.** This voice has the notes that it can play and that no other voice has. It holds a lone pitch steadily, and several take turns from low to high.
+
+The box gets only the difference: the releases in voice order, and then the starts and `A`s in voice order. A voice that keeps its pitch gets `A` if a new note is heard on it. Its velocity is that of the newest note heard on it.
 
 ## Protocol
 A frame is one byte that gives the size of its body, and then the body: an ASCII letter and one byte for each field. A lone zero byte is a heartbeat. Parts are 0 to 15, pitches 0 to 127 and velocities 1 to 127, as in MIDI.
@@ -31,6 +52,7 @@ A frame is one byte that gives the size of its body, and then the body: an ASCII
 |-|-|
 | `K` | As its first frame: it's a keyboard. |
 | `B` parts (two bytes), low, high, voices, step | As its first frame: it's a box. Bit n of the big-endian `parts` selects part n. The range includes `low` and `high`. It has 1 to 255 voices. Each note of an arpeggio lasts `step` ms, or 0 asks for no arpeggios. |
+| `V` step, and then for each voice: job, parts (two bytes), low, high | As its first frame: it's a box that describes each of its 1 to 16 voices. The jobs are 0 melody, 1 bass, 2 harmony and 3 arpeggio. At most one voice has job 3, and `step` is 0 exactly when none has. The other fields are as in `B`. |
 | `N` part, pitch, velocity | A keyboard starts a note. With a velocity of 0 it's a release. |
 | `R` part, pitch | A keyboard releases a note. |
 | `P` part, position | Its sustain pedal for that part goes down (1) or up (0). |
@@ -45,11 +67,11 @@ A frame is one byte that gives the size of its body, and then the body: an ASCII
 
 **A keyboard has to send something at least every 5 seconds,** so send a heartbeat each second. Otherwise it's disconnected and its notes are released.
 
-**A box has to silence itself if its connection breaks,** since the hub can't reach it then. The hub sends it something at least once a second, so a few seconds of nothing also mean a broken link. A box needn't send anything after `B`, and may send only heartbeats. Before any goodbye, the hub releases the box's notes.
+**A box has to silence itself if its connection breaks,** since the hub can't reach it then. The hub sends it something at least once a second, so a few seconds of nothing also mean a broken link. A box needn't send anything after `B` or `V`, and may send only heartbeats. Before any goodbye, the hub releases the box's notes.
 
 **A slow box should keep its receive buffer small,** a kilobyte or two. When it can't keep up, the hub skips notes to bring it back to the present, but can't take back what the box has already received.
 
-The hub takes 256 connections, of which 32 may be keyboards, and each keyboard may hold 256 notes. On loopback, with 7 keyboards and 13 boxes, a note took under 0.1 ms to reach a box. At all the limits it took about 7 ms, or 0.3 s with every keyboard sending flat out, in 36 MB of memory. With 220 boxes of 127 voices, each in a 1 ms arpeggio, it took about 40 ms.
+The hub takes 256 connections, of which 32 may be keyboards, and each keyboard may hold 256 notes. On loopback, with 7 keyboards and 13 boxes, a note took under 0.1 ms to reach a box. At all the limits it took about 7 ms, or 0.3 s with every keyboard sending flat out, in 36 MB of memory. With 220 boxes of 127 voices, each in a 1 ms arpeggio, it took about 40 ms. At all the limits with `V` boxes of 16 voices, it took about 15 ms, or 1 to 1.5 s with every keyboard sending flat out, in 40 MB.
 
 ## What's proved
 Each of these holds for every input to the code that it's about, whenever that code returns.
@@ -68,12 +90,21 @@ Each of these holds for every input to the code that it's about, whenever that c
 - Each gesture that's played is the one that the keyboard last sent, and a box gets the subscription that it asked for.
 - Each change makes a new version of the jam, which never changes afterward. A box that asks for the version after its own gets it, or gets the latest if it's new or over 129 behind. A box waits for a change only after it has been told that there's no later version.
 
-**What a box plays.** A *new note* here is one that the box can play, that's still held, and that was struck since the box last caught up. To a box that has just joined, all of its held notes are new.
+**What a `B` box plays.** A *new note* here is one that the box can play, that's still held, and that was struck since the box last caught up. To a box that has just joined, all of its held notes are new.
 - A box that obeys its commands never has more sounding notes than voices. No command starts a busy voice, or names a voice that the box doesn't have.
 - Once a box has caught up with the jam, each pitch that it sounds or has in its arpeggio is a note that somebody holds on one of its parts, moved into its range by the fewest octaves. No voice is then silent while such a note waits.
 - If there's no new note, catching up leaves each pitch that anybody still holds on its voice, and sends no release for it. So a release, a pedal, a disconnect or a strike on another part never silences it. Free voices go to the waiting notes in order: the melody, the bass, and then the newest.
 - If there is a new note, the melody then sounds, and with two voices so does the bass. A box that asks for arpeggios needs one more voice for each.
 - After an arpeggio's step no voice is silent. The melody sounds if the box has two voices, and the bass too if it has three. Of the pitches that take turns, the next one up sounds, or the lowest after the highest.
+- Choosing a box's commands never panics.
+
+**What a `V` box plays.** A *new note* is as for a `B` box, and has to be one that some voice can play.
+- Each voice can play just the notes that the rule above gives it. Giving way loses no note: if one fits a voice that has its part, some voice can play it.
+- A box that obeys its commands never has more sounding notes than voices. No command starts a busy voice, or names a voice that the box doesn't have.
+- Once a box has caught up with the jam, each voice sounds only a note that somebody holds and that it can play. No voice is then silent while a note that it can play goes unheard.
+- If there is a new note, the first melody voice then sounds the melody of the notes that it can play.
+- If there's no new note, each note that was heard and is still held is heard afterward, on the same voice or another. So a release, a pedal or a disconnect never silences it.
+- The arpeggio voice has just the notes that it can play and that no other voice has. A step changes no other voice, and goes to the next pitch up, or to the lowest after the highest.
 - Choosing a box's commands never panics.
 
 ## What's only tested
@@ -83,9 +114,11 @@ The proofs stop at the socket and the clock. These are tested on a simulated net
 - That a box that has fallen behind skips to the present, on real sockets too.
 - That a box that stalls, or floods the hub with heartbeats, holds nobody up. On real sockets, notes are timed while 223 boxes flood.
 - The welcome and the goodbyes, and the timing of arpeggios and heartbeats.
+- That a frame that's too long is refused at once, and that a `V` frame isn't.
 
 Random jams are compared with a separate model for these, with boxes that follow every change, join late or skip changes.
-- Which notes besides the melody and the bass sound after a new note, and that a new note waits for its turn in an arpeggio.
+- On a `B` box, which notes besides the melody and the bass sound after a new note, and that a new note waits for its turn in an arpeggio.
+- On a `V` box, which notes the bass, harmony and other melody voices take, when a voice keeps its pitch, and where an arpeggio starts or goes in mid-turn. Also that only the difference is sent, in voice order.
 - New attacks, and their velocities.
 
 ## What's checked at run time
