@@ -41,6 +41,12 @@ pub data Lineup {
 } where is_valid(roles, arpeggio_step)
 
 pub fn is_valid(roles: [Role], arpeggio_step: Duration?) -> Bool {
+  // This decides which frames are accepted, so it's checked against the protocol's own words.
+  claim result
+    == (1 <= roles.size <= 16
+      and (arpeggio_step is none) == roles.all(role => role.job != :arpeggio)
+      and roles.count(role => role.job == :arpeggio) <= 1)
+
   1 <= roles.size <= max_voices
     and roles.count(role => role.job == :arpeggio) == if arpeggio_step is none { 0 } else { 1 }
 }
