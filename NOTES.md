@@ -1,8 +1,8 @@
 # Notes
 
 ## Open questions about the spec
-- **Does a harmony voice take a note that the arpeggio voice is sounding?** It does, since harmony is decided first, and otherwise the answer would depend on whose turn it was. So in that step a note is "unheard" until a melody, bass or harmony voice has it.
-- **Does a harmony voice get `A` for a new note that a melody or bass voice has too?** It does, if it goes on sounding that pitch for another note, and so does the arpeggio voice. Harmony leaves such notes out when it chooses its pitches, but attacks and velocities go by every note that's heard.
+- **Does a note that only the pedal holds end when its key is struck again under another shift?** It doesn't, since a pedal has never let a pitch go before it's lifted. So a player can hold a bass note with the pedal, shift up, and play over it with the same keys.
+- **What if a key that's still down is struck again under another shift?** The new note replaces the old one, so one release is still enough. But if the strike lands outside 0 to 127 it changes nothing, and the old note lasts until that release.
 
 ## Rules that must always hold
 1. My box never has more sounding notes than it has voices.
@@ -12,6 +12,8 @@
 5. When my `B` box runs short of voices, it keeps the melody and then the bass. After a new note, my `V` box's first melody voice sounds the melody of the notes that it can play, whatever is played on other parts.
 6. A slow or broken client doesn't hold up anybody else's music.
 7. Each voice of my `V` box plays only notes held on its own parts, in its own range, and is never silent while a note that it can play goes unheard.
+8. My shift never changes anybody else's notes, or mine on another part.
+9. A keyboard that never sends `T` plays exactly as it would if there were no `T`, and no slower.
 
 ## Other rules
 - A part is one of 16 numbered channels, as in MIDI, and any player may play on any part.
@@ -28,10 +30,14 @@
 - To change its subscription, a box reconnects. A box that closes its sending side has left.
 - A key that's struck twice needs only one release. Releasing a key that isn't down, or repeating a pedal's position, does nothing.
 - A pedal holds only its own player's notes, on its own part. Those notes count toward the player's 256.
+- A `T` doesn't move the notes that are already held. A release ends the note that its key started, whatever the shift is by then.
+- Two of a player's keys that are down on one pitch are two notes, and each needs its own release. A strike replaces any of that player's notes on its part and pitch that only the pedal holds.
 - Notes that share a voice have the velocity of the newest, and a note that gets a voice back starts afresh.
 - A note that's struck during an arpeggio doesn't restart the beat, and waits for its turn unless it earns a steady voice. A step that's missed altogether isn't made up.
 - A client has 5 seconds to begin its first frame, which can't be a heartbeat, and 5 seconds to finish any frame that it has begun.
 - A keyboard that vanishes before its system has acknowledged the welcome keeps its notes for about 12 seconds, and not 5.
+- A harmony voice may take a note that the arpeggio voice is sounding. When harmony is decided, a note is unheard until a melody, bass or harmony voice has it.
+- A harmony or arpeggio voice that keeps its pitch gets `A` for a new note that's heard on it, even if a melody or bass voice has that note too. Attacks and velocities go by every note that's heard.
 - If two harmony voices have the same newest note, the lower-numbered one is taken first. A note that loses its harmony voice then looks for another, in its turn.
 - An arpeggio voice that was silent starts on its lowest pitch. One that was holding a lone pitch moves on as soon as there are several. If its pitch ends or goes to another voice in mid-turn, the next one up has the rest of that turn.
 - A frame that's too long is refused without waiting for the rest of it. Only a first frame that has the size and the letter of a `V` may be longer than a `B`.
