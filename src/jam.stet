@@ -1,32 +1,51 @@
 // Who is holding which notes.
-import ./music { Part, Pitch, Velocity }
+import ./music { Part, Pitch, Shifts, Velocity, no_shifts, shifted }
 
 const max_notes_per_player = 256
 
-// What a player does.
+// What a player does. A key has the keyboard's own number, before any shift.
 pub type Gesture =
-  | start(part: Part, pitch: Pitch, velocity: Velocity)
-  | release(part: Part, pitch: Pitch)
+  | start(part: Part, key: Pitch, velocity: Velocity)
+  | release(part: Part, key: Pitch)
   | pedal_down(part: Part)
   | pedal_up(part: Part)
 
 pub data Note {
   player: Int,
   part: Part,
-  pitch: Pitch,
+  key: Pitch,    // the key that started it
+  pitch: Pitch,  // what that key played, under the shift that it was struck with
   velocity: Velocity,
   strike: Int,
   is_key_down: Bool = true,  // If it's false, only the sustain pedal holds the note.
 }
 
-fn Note.is_key(self, player: Int, part: Part, pitch: Pitch) -> Bool {
-  @player == player and @part == part and @pitch == pitch
+fn Note.is_key(self, player: Int, part: Part, key: Pitch) -> Bool {
+  @player == player and @part == part and @key == key
+}
+
+// A key that's struck again replaces its earlier note, so one release always ends it. But a pedal
+// holds a pitch and not a key, which may play another pitch by now.
+fn Note.is_replaced_by(self, newer: Note) -> Bool {
+  @player == newer.player
+    and @part == newer.part
+    and if @is_key_down { @key == newer.key } else { @pitch == newer.pitch }
+}
+
+// Where a strike lands, by the table in README.md. It may be outside the scale.
+spec fn landing(part: Part, key: Pitch, shifts: Shifts) -> Int { Int(key) + shifts[part] - 64 }
+
+// Whether the gesture is a strike that lands on the scale.
+spec fn Gesture.makes_note(self, shifts: Shifts) -> Bool {
+  self is :start(part, key, _) and 0 <= landing(part, key, shifts) <= 127
 }
 
 // Whether the player's gesture may end or change this note.
-spec fn Note.is_touched_by(self, player: Int, gesture: Gesture) -> Bool {
+spec fn Note.is_touched_by(self, player: Int, gesture: Gesture, shifts: Shifts) -> Bool {
   @player == player and match gesture {
-    :start(part, pitch, _) | :release(part, pitch) => @part == part and @pitch == pitch
+    :start(part, key, _) if @is_key_down => @part == part and @key == key
+    :start(part, key, _) => @part == part and @pitch == landing(part, key, shifts)
+    :release(part, key) => @part == part and @key == key
     :pedal_up(part) => @part == part and not @is_key_down
     :pedal_down(_) => false
   }
@@ -56,15 +75,18 @@ pub spec fn is_oldest_first(notes: [Note]) -> Bool {
 
 pub fn Jam.new() -> Jam { Jam {} }
 
-pub fn Jam.play(edit self, player: Int, gesture: Gesture) {
+pub fn Jam.play(edit self, player: Int, gesture: Gesture, shifts: Shifts = no_shifts) {
   // Nothing that a player does touches another player's notes.
   claim every note in old @notes { note.player == player or @notes.has(note) }
   claim every note in @notes { note.player == player or (old @notes).has(note) }
 
   // Nor does it touch the player's own other notes.
-  claim every note in old @notes { note.is_touched_by(player, gesture) or @notes.has(note) }
+  claim every note in old @notes {
+    note.is_touched_by(player, gesture, shifts) or @notes.has(note)
+  }
+
   claim every note in @notes {
-    note.is_touched_by(player, gesture) or (old @notes).has(note)
+    note.is_touched_by(player, gesture, shifts) or (old @notes).has(note)
   }
 
   // A pedal moves when its own player moves it, and at no other time.
@@ -79,29 +101,37 @@ pub fn Jam.play(edit self, player: Int, gesture: Gesture) {
   }
 
   // A start adds the newest note, and nothing is refused unless the player is at the limit.
-  claim if succeeds and gesture is :start(part, pitch, velocity) {
+  claim if succeeds and gesture is :start(part, key, velocity) and gesture.makes_note(shifts) {
+    pitch = Pitch(landing(part, key, shifts))
     @last_strike > old @last_strike
-      and @notes.last() == Note { player, part, pitch, velocity, strike: @last_strike }
+      and @notes.last() == Note { player, part, key, pitch, velocity, strike: @last_strike }
   }
 
   claim if fails {
-    gesture is :start(_, _, _)
+    gesture.makes_note(shifts)
       and (old @notes).count(note => note.player == player) >= max_notes_per_player
   }
 
   claim if fails { identical(self, old self) }
 
-  // A key that's struck again loses its earlier note.
-  claim if succeeds and gesture is :start(_, _, _) {
+  // A strike that lands outside the scale does nothing.
+  claim if gesture is :start(_, _, _) and not gesture.makes_note(shifts) {
+    identical(self, old self)
+  }
+
+  // A strike replaces the note that its key is holding, and any that the pedal holds at its pitch.
+  claim if succeeds and gesture.makes_note(shifts) {
     every note in @notes {
-      note.is_touched_by(player, gesture) == (note.strike == @last_strike)
+      note.is_touched_by(player, gesture, shifts) == (note.strike == @last_strike)
     }
   }
 
   // A pedal that's down keeps a released note.
   claim if gesture is :release(part, _) and @pedals.has((player, part)) {
     every note in old @notes {
-      if note.is_touched_by(player, gesture) { @notes.has(Note { ..note, is_key_down: false }) }
+      if note.is_touched_by(player, gesture, shifts) {
+        @notes.has(Note { ..note, is_key_down: false })
+      }
     }
   }
 
@@ -111,11 +141,9 @@ pub fn Jam.play(edit self, player: Int, gesture: Gesture) {
   }
 
   // A release lifts the key, and only a start counts as a strike.
-  claim if gesture is :release(part, pitch) {
+  claim if gesture is :release(part, key) {
     every note in @notes {
-      if note.player == player and note.part == part and note.pitch == pitch {
-        not note.is_key_down
-      }
+      if note.player == player and note.part == part and note.key == key { not note.is_key_down }
     }
   }
 
@@ -128,29 +156,32 @@ pub fn Jam.play(edit self, player: Int, gesture: Gesture) {
   claim gesture is :start(_, _, _) or @last_strike == old @last_strike
 
   match gesture {
-    :start(part, pitch, velocity) => @start(player, part, pitch, velocity)
-    :release(part, pitch) => @release(player, part, pitch)
+    :start(part, key, velocity) => {
+      pitch = shifted(key, shifts[part]) else return
+      @start(player, part, key, pitch, velocity)
+    }
+    :release(part, key) => @release(player, part, key)
     :pedal_down(part) => { @pedals.add((player, part)) }
     :pedal_up(part) => @lift_pedal(player, part)
   }
 }
 
-// A key that's struck again replaces its earlier note, so one release always ends it.
-fn Jam.start(edit self, player: Int, part: Part, pitch: Pitch, velocity: Velocity) {
-  others = @notes.count(note => note.player == player and not note.is_key(player, part, pitch))
+fn Jam.start(edit self, player: Int, part: Part, key: Pitch, pitch: Pitch, velocity: Velocity) {
+  struck = Note { player, part, key, pitch, velocity, strike: @last_strike + 1 }
+  others = @notes.count(note => note.player == player and not note.is_replaced_by(struck))
   if others >= max_notes_per_player { fail TooManyNotes {} }
-  @notes.retain(note => not note.is_key(player, part, pitch))
-  @last_strike += 1
-  @notes.push(Note { player, part, pitch, velocity, strike: @last_strike })
+  @notes.retain(note => not note.is_replaced_by(struck))
+  @last_strike = struck.strike
+  @notes.push(struck)
 }
 
-fn Jam.release(edit self, player: Int, part: Part, pitch: Pitch) {
+fn Jam.release(edit self, player: Int, part: Part, key: Pitch) {
   if @pedals.has((player, part)) {
     for edit note in @notes {
-      if note.is_key(player, part, pitch) { note.is_key_down = false }
+      if note.is_key(player, part, key) { note.is_key_down = false }
     }
   } else {
-    @notes.retain(note => not note.is_key(player, part, pitch))
+    @notes.retain(note => not note.is_key(player, part, key))
   }
 }
 

@@ -1,3 +1,5 @@
+import ./music { Shift }
+
 const ann = 1
 const bob = 2
 
@@ -74,4 +76,74 @@ test "a player who leaves with the pedal down leaves nothing behind" {
   jam.play(ann, :release(0, 60))
   jam.leave(ann)
   expect jam.notes.is_empty() and jam.pedals.is_empty()
+}
+
+fn every_part(shift: Shift) -> Shifts { [shift; 16] }
+
+test "a strike goes by its own part's shift" {
+  var jam = Jam(), shifts = no_shifts
+  shifts[1] = 52
+  for part in [Part(0), 1] { jam.play(ann, :start(part, 60, 100), shifts) }
+  expect jam.held() == [(ann, 60), (ann, 48)]
+}
+
+test "a release ends the note that its key started, whatever the shift is by then" {
+  var jam = Jam()
+  jam.play(ann, :start(0, 100, 100), every_part(66))
+  later = every_part(each(16, 64, 66, 112))
+  jam.play(ann, :release(0, 102), later)
+  expect jam.held() == [(ann, 102)]
+  jam.play(ann, :release(0, 100), later)
+  expect jam.held().is_empty()
+}
+
+test "two keys that are down on one pitch each need their own release" {
+  var jam = Jam()
+  jam.play(ann, :start(0, 60, 100), every_part(66))
+  jam.play(ann, :start(0, 62, 100))
+  (first, second) = each((Pitch(60), Pitch(62)), (62, 60))
+  jam.play(ann, :release(0, first))
+  expect jam.held() == [(ann, 62)]
+  jam.play(ann, :release(0, second))
+  expect jam.held().is_empty()
+}
+
+test "a key that's struck again under another shift moves its note, and needs one release" {
+  var jam = Jam()
+  jam.play(ann, :start(0, 60, 100))
+  jam.play(ann, :start(0, 60, 100), every_part(66))
+  expect jam.held() == [(ann, 62)]
+  jam.play(ann, :release(0, 60), every_part(66))
+  expect jam.held().is_empty()
+}
+
+test "a pedal keeps each pitch once, whichever keys have played it" {
+  var jam = Jam()
+  jam.play(ann, :pedal_down(0))
+  for (key, shift) in [(Pitch(60), Shift(40)), (60, 64), (58, 66)] {
+    jam.play(ann, :start(0, key, 100), every_part(shift))
+    jam.play(ann, :release(0, key), every_part(shift))
+  }
+
+  expect jam.held() == [(ann, 36), (ann, 60)]
+  jam.play(ann, :pedal_up(0))
+  expect jam.held().is_empty()
+}
+
+test "a strike off the scale leaves its key's earlier note until the release" {
+  var jam = Jam()
+  (key, shift) = each((Pitch(80), Shift(112)), (127, 112), (47, 16), (0, 16))
+  jam.play(ann, :start(0, key, 100))
+  jam.play(ann, :start(0, key, 100), every_part(shift))
+  expect jam.held() == [(ann, key)]
+  jam.play(ann, :release(0, key), every_part(shift))
+  expect jam.held().is_empty()
+}
+
+test "a strike off the scale doesn't count toward a player's 256 notes" {
+  var jam = Jam()
+  jam.play(ann, :start(2, 127, 100), every_part(65))
+  for i in 0..256 { jam.play(ann, :start(Part(i / 128), Pitch(i % 128), 100)) }
+  jam.play(ann, :start(3, 127, 100), every_part(65))
+  expect jam.play(ann, :start(3, 126, 100), every_part(65)) fails TooManyNotes {}
 }
