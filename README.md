@@ -56,6 +56,7 @@ A frame is one byte that gives the size of its body, and then the body: an ASCII
 | `N` part, pitch, velocity | A keyboard starts a note. With a velocity of 0 it's a release. |
 | `R` part, pitch | A keyboard releases a note. |
 | `P` part, position | Its sustain pedal for that part goes down (1) or up (0). |
+| `T` part, shift | From now on, a key that it strikes on that part plays the key's number plus `shift` minus 64. So 66 is two semitones up, and 52 is an octave down. The shift is 16 to 112, and replaces the part's last one. Every part begins at 64. |
 
 | The hub sends | Meaning |
 |-|-|
@@ -64,6 +65,8 @@ A frame is one byte that gives the size of its body, and then the body: an ASCII
 | `R` voice, pitch | Release that voice. |
 | `A` voice, pitch, velocity | The pitch on that voice was struck again. Restart its envelope, or ignore this. |
 | `X` reason | Goodbye: 1 bad frame, 2 the hub is full, 3 silent for too long, 4 shutting down, 5 too many notes held. |
+
+**A keyboard that transposes goes on sending its own key numbers** in `N` and `R`, and boxes go by the shifted pitch for everything. A `T` gets no reply, and doesn't move the notes that are already held. A strike that would land outside 0 to 127 plays nothing, and doesn't count toward the keyboard's 256 notes.
 
 **A keyboard has to send something at least every 5 seconds,** so send a heartbeat each second. Otherwise it's disconnected and its notes are released.
 

@@ -3,6 +3,7 @@
 import shared_state { SharedState, Table, Tx, Visitor }
 import tasks
 import ./jam { Gesture, Jam }
+import ./music { Shifts }
 
 const max_keyboards = 32
 
@@ -74,7 +75,7 @@ pub fn Hub.join(edit self) -> Int? {
   player
 }
 
-pub fn Hub.play(edit self, edit tx: Tx, player: Int, gesture: Gesture) {
+pub fn Hub.play(edit self, edit tx: Tx, player: Int, gesture: Gesture, shifts: Shifts) {
   require @players.has(player)
   claim identical(@players, old @players)
   claim every note in old @latest.jam.notes { note.player == player or @latest.jam.notes.has(note) }
@@ -82,19 +83,22 @@ pub fn Hub.play(edit self, edit tx: Tx, player: Int, gesture: Gesture) {
   // The gesture, and nothing else, makes the next version.
   claim if succeeds {
     @latest.number == old @latest.number + 1
-      and identical(@latest.jam.value, after_gesture(old @latest.jam.value, player, gesture))
+      and identical(
+        @latest.jam.value,
+        after_gesture(old @latest.jam.value, player, gesture, shifts),
+      )
   }
 
   claim if fails {
-    identical(self, old self) and after_gesture(@latest.jam.value, player, gesture) fails _
+    identical(self, old self) and after_gesture(@latest.jam.value, player, gesture, shifts) fails _
   }
 
-  @publish(edit tx, after_gesture(@latest.jam.value, player, gesture))
+  @publish(edit tx, after_gesture(@latest.jam.value, player, gesture, shifts))
 }
 
-fn after_gesture(before: Jam, player: Int, gesture: Gesture) -> Jam {
+fn after_gesture(before: Jam, player: Int, gesture: Gesture, shifts: Shifts) -> Jam {
   var next = before
-  next.play(player, gesture)
+  next.play(player, gesture, shifts)
   next
 }
 

@@ -1,7 +1,9 @@
+import ./music { no_shifts }
+
 fn hub_after(changes: Int) -> Hub {
   var hub = Hub {}, tx = Tx.for_test()
   player = hub.join() else panic("a new hub has room")
-  for _ in 0..changes { hub.play(edit tx, player, :start(0, 60, 100)) }
+  for _ in 0..changes { hub.play(edit tx, player, :start(0, 60, 100), no_shifts) }
   hub
 }
 
@@ -16,8 +18,8 @@ test "a box gets each version in turn, unless it's too far behind" {
 test "a version is the jam as it was then" {
   var hub = Hub {}, tx = Tx.for_test()
   ann = hub.join() else panic("a new hub has room")
-  hub.play(edit tx, ann, :start(0, 60, 100))
-  hub.play(edit tx, ann, :start(0, 64, 100))
+  hub.play(edit tx, ann, :start(0, 60, 100), no_shifts)
+  hub.play(edit tx, ann, :start(0, 64, 100), no_shifts)
   hub.leave(edit tx, ann)
   expect [0, 1, 2].map(number => hub.version_after(number)?.jam.notes.size) == [1, 2, 0]
 }

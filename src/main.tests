@@ -23,6 +23,8 @@ fn lift(pitch: u8, part: u8 = 0) -> List<u8> { [3, 'R', part, pitch] }
 
 fn pedal(position: u8, part: u8 = 0) -> List<u8> { [3, 'P', part, position] }
 
+fn transpose(shift: u8, part: u8 = 0) -> List<u8> { [3, 'T', part, shift] }
+
 fn subscribe(
   voices: u8,
   parts: u16 = 0xffff,
@@ -489,5 +491,145 @@ test "players who play and leave at once never silence a band's held note, or le
     heard = receive("box")
     expect sounding_after(heard, 3) == [84]
     expect not frames_of(heard).has(off(0, 84))
+  })
+}
+
+// Sends a keyboard's frames, which get no reply, and returns what the box gets.
+fn play(player: Str, bytes: [u8]) -> List<u8> {
+  expect send(player, bytes).is_empty()
+  receive("box")
+}
+
+// Runs a scenario in which a box, Ann and Bob have joined.
+fn with_duet(box_hello: [u8], scenario: fn()) {
+  with_server(() => {
+    expect send("box", box_hello) == welcome
+    for player in ["ann", "bob"] { expect send(player, keyboard) == welcome }
+    scenario()
+  })
+}
+
+test "a keyboard transposes up, down and back" {
+  with_duet(subscribe(3), () => {
+    expect play("ann", codec.from_hex("03540042") else panic("bad hex")).is_empty()
+    expect receive("bob").is_empty()
+    expect play("ann", press(60)) == on(0, 62)
+    expect play("ann", lift(60)) == off(0, 62)
+    expect play("ann", transpose(59) + press(60)) == on(0, 55)
+    expect play("ann", press(60, velocity: 0)) == off(0, 55)
+    expect play("ann", transpose(64) + press(60)) == on(0, 60)
+  })
+}
+
+test "a shift is for one player and one part, and ends with the connection" {
+  with_duet(subscribe(3), () => {
+    expect play("ann", transpose(66) + press(60, part: 1)) == on(0, 60)
+    expect play("bob", press(64)) == on(1, 64)
+    close("ann")
+    wait(100ms)
+    expect receive("box") == off(0, 60)
+    expect send("ann-again", keyboard) == welcome
+    expect play("ann-again", press(60)) == on(0, 60)
+  })
+}
+
+test "each part keeps its own shift" {
+  with_duet(subscribe(3), () => {
+    expect play("ann", transpose(66) + transpose(52, part: 15)).is_empty()
+    expect play("ann", press(60) + press(60, part: 15)) == on(0, 62) + on(1, 48)
+  })
+}
+
+test "two players share a voice when a shift brings them to one pitch" {
+  with_duet(subscribe(3), () => {
+    expect play("ann", transpose(66) + press(60)) == on(0, 62)
+    expect play("bob", press(62)) == [4, 'A', 0, 62, 100]
+    expect play("ann", lift(60)).is_empty()
+    expect play("bob", lift(62)) == off(0, 62)
+  })
+}
+
+test "the melody goes by the shifted pitch" {
+  with_duet(subscribe(1, low: 60, high: 71), () => {
+    expect play("ann", transpose(71) + press(66)) == on(0, 61)
+    expect play("bob", press(70)).is_empty()
+    expect play("ann", lift(66)) == off(0, 61) + on(0, 70)
+  })
+}
+
+test "a shift takes a key across a band's split" {
+  with_duet(describe([role(melody, 72, 96), role(harmony, 48, 96), role(bass, 24, 47)]), () => {
+    expect play("ann", transpose(40) + press(60)) == on(2, 36)
+    expect play("bob", transpose(76) + press(64)) == on(0, 76)
+  })
+}
+
+test "a box that joins late gets the shifted pitch that a pedal holds" {
+  with_server(() => {
+    expect send("ann", keyboard + transpose(63) + pedal(1) + press(60) + lift(60)) == welcome
+    expect send("box", subscribe(3)) == welcome + on(0, 59)
+    expect play("ann", pedal(0)) == off(0, 59)
+  })
+}
+
+test "a strike that lands off either end of the scale plays nothing, and isn't an error" {
+  with_duet(subscribe(3), () => {
+    expect play("ann", transpose(112) + press(79)) == on(0, 127)
+    expect play("ann", press(80) + lift(80)).is_empty()
+    expect play("ann", lift(79)) == off(0, 127)
+    expect play("bob", transpose(16) + press(47)).is_empty()
+    expect play("bob", press(48)) == on(0, 0)
+  })
+}
+
+test "a bad `T` ends a keyboard's connection" {
+  with_server(() => {
+    expect send("ann", keyboard) == welcome
+    bad = each(
+      transpose(15),
+      transpose(113),
+      transpose(64, part: 16),
+      [2, 'T', 0],
+      [4, 'T', 0, 64, 0],
+    )
+    reply = write_bytes("ann", bad, 1s)
+    expect reply.bytes() == bad_frame
+    expect reply.is_closed()
+  })
+}
+
+test "only a keyboard may send `T`" {
+  with_server(() => {
+    hello: List<u8> = each([], subscribe(3), describe([role(melody)]))
+    if not hello.is_empty() { expect send("other", hello) == welcome }
+    reply = write_bytes("other", transpose(64), 1s)
+    expect reply.bytes() == bad_frame
+    expect reply.is_closed()
+  })
+}
+
+test "a note that's held through a `T` keeps its pitch, and its key releases it" {
+  with_duet(subscribe(3), () => {
+    expect play("ann", press(100)) == on(0, 100)
+    expect play("ann", transpose(each(16, 66, 112))).is_empty()
+    expect play("ann", lift(100)) == off(0, 100)
+  })
+}
+
+test "players who transpose at once each get their own shift, and leave nothing stuck" {
+  with_server(() => {
+    _ = send("box", subscribe(8))
+    _ = send("holder", keyboard + press(60))
+    simulate(only: [], () => tasks.each_index(3, i => {
+      _ = send("player-{i}", keyboard + transpose(62) + press(62) + transpose(u8(65 + i)))
+      _ = send("player-{i}", press(70) + transpose(16) + lift(62))
+    }))
+
+    wait(500ms)
+    heard = receive("box")
+    expect sounding_after(heard, 8) == [60, 71, 72, 73]
+    expect not frames_of(heard).has(off(0, 60))
+    releases = ["player-0", "player-1", "player-2"].flat_map(player => play(player, lift(70)))
+    expect sounding_after(heard + releases, 8) == [60]
   })
 }

@@ -8,6 +8,7 @@ import ./band { Band }
 import ./follower { Follower }
 import ./hub { Hub, SharedHub, Version }
 import ./jam { Gesture, TooManyNotes }
+import ./music { Shifts, no_shifts }
 import ./sound_box { SoundBox }
 import ./voices { Command }
 import ./wire { Goodbye, Request }
@@ -34,7 +35,7 @@ pub const options: listener.Options = listener.Options {
 
 pub fn handle_connection(edit connection: Connection) {
   // A connection acts only for the player that it joined as, and that player always leaves.
-  claim before Hub.play(_, _, player, _) { Hub.join returned some(player) }
+  claim before Hub.play(_, _, player, _, _) { Hub.join returned some(player) }
   claim if succeeds or fails {
     every id: Int {
       not (Hub.leave(player: id) called) or take_player_id returned some(id)
@@ -44,7 +45,7 @@ pub fn handle_connection(edit connection: Connection) {
   claim after take_player_id returned some(player) { Hub.leave(player: player) called }
 
   // The jam and the box get what the client sent, unchanged.
-  claim before Hub.play(_, _, _, gesture) { last read_request returned :play(gesture) }
+  claim before Hub.play(_, _, _, gesture, _) { last read_request returned :play(gesture) }
   claim before SoundBox.new(subscription) { last read_request returned :box(subscription) }
   claim before Band.new(lineup) { last read_request returned :band(lineup) }
 
@@ -53,7 +54,7 @@ pub fn handle_connection(edit connection: Connection) {
       :keyboard => serve_keyboard(edit connection)
       :box(subscription) => serve_box(edit connection, :box(SoundBox(subscription)))
       :band(lineup) => serve_box(edit connection, :band(Band(lineup)))
-      :heartbeat | :play(_) => fail Goodbye.bad_frame
+      :heartbeat | :play(_) | :transpose(_, _) => fail Goodbye.bad_frame
     }
   } catch Goodbye(reason) {
     connection.send(wire.goodbye(reason))
@@ -90,10 +91,10 @@ fn leave(player: Int) {
   shared_state.change(SharedHub, (state, tx) => state.leave(edit tx, player))
 }
 
-fn Seat.play(self, gesture: Gesture) {
+fn Seat.play(self, gesture: Gesture, shifts: Shifts) {
   shared_state.change(
     SharedHub,
-    (state, tx) => state.play(edit tx, @player, gesture),
+    (state, tx) => state.play(edit tx, @player, gesture, shifts),
   ) catch TooManyNotes(_) {
     fail Goodbye.too_many_notes
   }
@@ -103,10 +104,14 @@ fn serve_keyboard(edit connection: Connection) {
   player = take_player_id() else fail Goodbye.full
   seat = Seat { player }
   connection.send(wire.welcome)
+
+  // A shift changes no note that's held, so it stays out of the jam, and wakes no box.
+  var shifts = no_shifts
   loop {
     match read_request(edit connection) {
       :heartbeat => {}
-      :play(gesture) => seat.play(gesture)
+      :play(gesture) => seat.play(gesture, shifts)
+      :transpose(part, shift) => shifts[part] = shift
       :keyboard | :box(_) | :band(_) => fail Goodbye.bad_frame
     }
 

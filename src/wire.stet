@@ -2,7 +2,7 @@
 // a letter and its fields, or is empty for a heartbeat.
 import ./jam { Gesture }
 import ./lineup { Job, Lineup, Role }
-import ./music { Part, Pitch, Velocity }
+import ./music { Part, Pitch, Shift, Velocity }
 import ./subscription { PitchRange, Subscription }
 import ./voices { Command, VoiceCount }
 
@@ -17,7 +17,13 @@ pub fn is_lineup_size(size: Size) -> Bool {
 }
 
 // What a client sends.
-pub type Request = heartbeat | keyboard | box(Subscription) | band(Lineup) | play(Gesture)
+pub type Request =
+  | heartbeat
+  | keyboard
+  | box(Subscription)
+  | band(Lineup)
+  | play(Gesture)
+  | transpose(part: Part, shift: Shift)
 
 // Why the hub ends a connection.
 pub table Goodbye | code: u8 {
@@ -49,6 +55,7 @@ pub spec fn spells(body: [u8], request: Request) -> Bool {
     :play(:release(part, pitch)) => body == ['R', part, pitch] or body == ['N', part, pitch, 0]
     :play(:pedal_down(part)) => body == ['P', part, 1]
     :play(:pedal_up(part)) => body == ['P', part, 0]
+    :transpose(part, shift) => body == ['T', part, shift]
   }
 }
 
@@ -89,6 +96,7 @@ pub fn parse_request(body: [u8]) -> Request? {
     }
     ['P', part, 0] => :play(:pedal_up(try Part.of(part)))
     ['P', part, 1] => :play(:pedal_down(try Part.of(part)))
+    ['T', part, shift] => :transpose(try Part.of(part), try Shift.of(shift))
     else => none
   }
 }

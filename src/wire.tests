@@ -2,9 +2,9 @@ test "any bytes are either refused or are a request of the right size" (
   kind: u8,
   fields: List<u8>,
 ) {
-  letter = each(kind, 'K', 'B', 'N', 'R', 'P', 'V')
+  letter = each(kind, 'K', 'B', 'N', 'R', 'P', 'T', 'V')
   if parse_request(concat([[letter], fields])) is not none {
-    expect (letter, fields.size) is ('K', 0) | ('B', 6) | ('N', 3) | ('R', 2) | ('P', 2)
+    expect (letter, fields.size) is ('K', 0) | ('B', 6) | ('N', 3) | ('R', 2) | ('P', 2) | ('T', 2)
       or (letter == 'V' and fields.size % 5 == 1 and 6 <= fields.size <= 81)
   }
 }
@@ -38,4 +38,14 @@ test "each voice's fields come out as they were sent" (parts: u16, range: PitchR
   roles = jobs.map(job => Role { job, parts, range })
   expect parse_request(concat([['V', 255], fields.join([])]))
     == :band(Lineup { roles, arpeggio_step: 255ms })
+}
+
+test "a `T` is accepted for just the parts up to 15 and the shifts from 16 to 112" {
+  for part in u8(0)..=255 {
+    for shift in u8(0)..=255 {
+      is_good = part <= 15 and 16 <= shift <= 112
+      expect parse_request(['T', part, shift])
+        == if is_good { :transpose(Part(part), Shift(shift)) } else { none }
+    }
+  }
 }
