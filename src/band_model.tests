@@ -29,7 +29,7 @@ fn random_lineup(edit rng: random.Rng) -> Lineup {
 type Model {
   roles: List<Role>,
   sounding: List<Int?>,
-  hands: Hands = Hands {},
+  hands: Hands,
   next_step: MonotonicTime? = none,
 }
 
@@ -42,7 +42,7 @@ fn octaves(role: Role, note: Held) -> Int? {
   if Int(role.parts) / Int(2).pow(note.key.part) % 2 == 0 { return none }
   for size in 0..=10 {
     for shift in [size, -size] {
-      if role.range.low <= note.key.pitch + 12 * shift <= role.range.high { return shift }
+      if role.range.low <= note.pitch + 12 * shift <= role.range.high { return shift }
     }
   }
 
@@ -58,7 +58,7 @@ fn Model.place(self, voice: Int, note: Held) -> Int? {
     }
   }
 
-  note.key.pitch + 12 * shift
+  note.pitch + 12 * shift
 }
 
 fn Model.is_heard(self, note: Held, voices: [Int]) -> Bool {
@@ -78,7 +78,7 @@ fn Model.choose_leads(edit self, has_new_note: Bool) {
   for voice in leads.filter(lead => @sounding[lead] is none) {
     free =
       @hands.held.filter(note => @place(voice, note) is not none and not @is_heard(note, leads))
-    rising = free.sorted_by(note => note.key.pitch)
+    rising = free.sorted_by(note => note.pitch)
     top = rising.last_where(note => note.is_down) else rising.last()
     if (if @roles[voice].job == :melody { top } else { rising.first() }) is some(note) {
       @sounding[voice] = @place(voice, note)
@@ -176,11 +176,16 @@ fn Model.step_arpeggio(edit self, now: MonotonicTime) -> List<Command> {
   @commands_since(before)
 }
 
-test "a band follows the rules through a random jam" (seed: u64, pace: Pace) {
+test "a band follows the rules through a random jam" (seed: u64, pace: Pace, transposes: Bool) {
   var rng = random.new(seed)
   lineup = random_lineup(edit rng)
   var band = Band(lineup), jam = Jam(), now = Clock.monotonic()
-  var model = Model { roles: lineup.roles, sounding: List.filled(lineup.roles.size, none) }
+  var model = Model {
+    roles: lineup.roles,
+    sounding: List.filled(lineup.roles.size, none),
+    hands: Hands { transposes },
+  }
+
   for round in 0..80 {
     missed = rng.below(1 + if round == 0 { pace.first_missed } else { pace.later_missed })
     for _ in 0..=missed { take_step(edit rng, edit jam, edit model.hands) }

@@ -3,31 +3,31 @@
 import random
 import ./jam { Jam }
 import ./music { Pitch }
-import ./random_jam { Hands, Held, Key, Pace, take_step }
+import ./random_jam { Hands, Held, Pace, take_step }
 import ./sound_box { SoundBox }
 import ./subscription { PitchRange, Subscription }
 import ./voices { Command, VoiceCount }
 
 const ranges: List<(Int, Int)> = [(0, 127), (48, 72), (60, 71), (60, 67)]
 
-type Model { low: Int, high: Int, hands: Hands = Hands {} }
+type Model { low: Int, high: Int, hands: Hands }
 
 // The box plays parts 0 and 1.
-fn Model.place(self, key: Key) -> Int? {
-  if key.part > 1 { return none }
-  octaves = List.filled_by(21, i => key.pitch + 12 * (i - 10))
-  octaves.filter(pitch => @low <= pitch <= @high).min_by(pitch => (pitch - key.pitch).abs())
+fn Model.place(self, note: Held) -> Int? {
+  if note.key.part > 1 { return none }
+  octaves = List.filled_by(21, i => note.pitch + 12 * (i - 10))
+  octaves.filter(pitch => @low <= pitch <= @high).min_by(pitch => (pitch - note.pitch).abs())
 }
 
 // The pitches that the box could play, best first.
 fn Model.ranking(self) -> List<Int> {
-  notes = @hands.held.filter(note => @place(note.key) is not none)
+  notes = @hands.held.filter(note => @place(note) is not none)
   if notes.is_empty() { return [] }
   down = notes.filter(note => note.is_down)
-  melody = (if down.is_empty() { notes } else { down }).sorted_by(note => -note.key.pitch)[0]
-  bass = notes.sorted_by(note => note.key.pitch)[0]
+  melody = (if down.is_empty() { notes } else { down }).sorted_by(note => -note.pitch)[0]
+  bass = notes.sorted_by(note => note.pitch)[0]
   var ranking = List<Int>()
-  for pitch in ([melody, bass] + notes.reversed()).filter_map(note => @place(note.key)) {
+  for pitch in ([melody, bass] + notes.reversed()).filter_map(note => @place(note)) {
     ranking.push_unique(pitch)
   }
 
@@ -35,7 +35,7 @@ fn Model.ranking(self) -> List<Int> {
 }
 
 fn Model.newest_at(self, pitch: Int) -> Held {
-  @hands.held.last_where(note => @place(note.key) == pitch) else panic("nobody holds this pitch")
+  @hands.held.last_where(note => @place(note) == pitch) else panic("nobody holds this pitch")
 }
 
 // A synthesizer that objects to any command that makes no sense.
@@ -78,7 +78,12 @@ fn Synth.hear(edit self, commands: [Command], model: Model) {
   expect attacks.sorted() == struck.map(pitch => (pitch, model.newest_at(pitch).velocity))
 }
 
-test "a box follows the rules through a random jam" (seed: u64, wants_arpeggios: Bool, pace: Pace) {
+test "a box follows the rules through a random jam" (
+  seed: u64,
+  wants_arpeggios: Bool,
+  pace: Pace,
+  transposes: Bool,
+) {
   var rng = random.new(seed)
   (low, high) = ranges[rng.below(ranges.size)]
   count = 1 + rng.below(4)
@@ -89,7 +94,8 @@ test "a box follows the rules through a random jam" (seed: u64, wants_arpeggios:
     arpeggio_step: if wants_arpeggios { 10ms } else { none },
   })
 
-  var jam = Jam(), model = Model { low, high }, synth = Synth { voices: List.filled(count, none) }
+  var jam = Jam(), model = Model { low, high, hands: Hands { transposes } }
+  var synth = Synth { voices: List.filled(count, none) }
   var now = Clock.monotonic()
 
   for round in 0..80 {
@@ -99,7 +105,7 @@ test "a box follows the rules through a random jam" (seed: u64, wants_arpeggios:
     for _ in 0..=missed { take_step(edit rng, edit jam, edit model.hands) }
 
     synth.hear(box.follow(jam, now), model)
-    has_new_note = model.hands.held.any(note => note.is_new and model.place(note.key) is not none)
+    has_new_note = model.hands.held.any(note => note.is_new and model.place(note) is not none)
     for edit note in model.hands.held { note.is_new = false }
     ranking = model.ranking()
     sounding = synth.sounding()
