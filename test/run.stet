@@ -128,6 +128,29 @@ fn check_backlogs(port: net.Port, keyboards: [Client]) {
   watcher.await_frame(['R', 0, 72])
 }
 
+// Every keyboard holds 256 keys that it has each shifted to pitch 64, and strikes one more off the
+// scale. Then it releases them all under other shifts, and only the very last ends the pitch.
+fn check_shifts(port: net.Port, keyboards: [Client]) {
+  var box = join(port, box_hello)
+  keys = List.filled_by(256, n => (u8(n % 16), u8(16 + 6 * (n / 16))))
+  for keyboard in keyboards {
+    for (part, key) in keys {
+      keyboard.socket.add([3, 'T', part, 128 - key, 4, 'N', part, key, 100])
+    }
+
+    keyboard.socket.add([3, 'T', 0, 112, 4, 'N', 0, 127, 100])
+  }
+
+  box.await_frame(['N', 0, 64, 100])
+  for _ in 1..keys.size * keyboard_count { box.await_frame(['A', 0, 64, 100]) }
+  for keyboard in keyboards {
+    for (part, key) in keys { keyboard.socket.add([3, 'R', part, key]) }
+    for part in u8(0)..16 { keyboard.socket.add([3, 'T', part, 64]) }
+  }
+
+  box.await_frame(['R', 0, 64])
+}
+
 // Has every keyboard hold 255 notes, from pitch 1 to pitch 126, and waits until the hub has them.
 fn hold_chords(port: net.Port, keyboards: [Client]) {
   var watcher = join(port, [7, 'B', 0x80, 0, 0, 127, keyboard_count, 0])
@@ -267,6 +290,7 @@ fn main() {
   check_bursts(port, keyboards, heartbeats: 0)
   check_bursts(port, keyboards, heartbeats: 60_000)
   check_backlogs(port, keyboards)
+  check_shifts(port, keyboards)
   hold_chords(port, keyboards)
   check_full_hub(port, keyboards)
 
