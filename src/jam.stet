@@ -114,6 +114,13 @@ pub fn Jam.play(edit self, player: Int, gesture: Gesture, shifts: Shifts = no_sh
 
   claim if fails { identical(self, old self) }
 
+  // With no shift, a new note has its key's own pitch.
+  claim if shifts == no_shifts {
+    every note in @notes {
+      note.pitch == note.key or any earlier in old @notes { earlier.strike == note.strike }
+    }
+  }
+
   // A strike that lands outside the scale does nothing.
   claim if gesture is :start(_, _, _) and not gesture.makes_note(shifts) {
     identical(self, old self)
@@ -131,6 +138,15 @@ pub fn Jam.play(edit self, player: Int, gesture: Gesture, shifts: Shifts = no_sh
     every note in old @notes {
       if note.is_touched_by(player, gesture, shifts) {
         @notes.has(Note { ..note, is_key_down: false })
+      }
+    }
+  }
+
+  // However the shift has changed, a strike never silences a pitch that a pedal holds.
+  claim if gesture is :start(_, _, _) {
+    every note in old @notes {
+      note.is_key_down or any kept in @notes {
+        kept.player == note.player and kept.part == note.part and kept.pitch == note.pitch
       }
     }
   }

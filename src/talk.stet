@@ -8,7 +8,7 @@ import ./band { Band }
 import ./follower { Follower }
 import ./hub { Hub, SharedHub, Version }
 import ./jam { Gesture, TooManyNotes }
-import ./music { Shifts, no_shifts }
+import ./music { Part, Shifts, no_shifts }
 import ./sound_box { SoundBox }
 import ./voices { Command }
 import ./wire { Goodbye, Request }
@@ -101,6 +101,22 @@ fn Seat.play(self, gesture: Gesture, shifts: Shifts) {
 }
 
 fn serve_keyboard(edit connection: Connection) {
+  // A part is shifted only by a `T` that this keyboard has sent for that part.
+  claim before Hub.play(_, _, _, _, used) {
+    every part: Part {
+      shift = used[part]
+      shift == 64 or read_request returned :transpose(part, shift)
+    }
+  }
+
+  // The part's latest `T` is the one that counts.
+  claim before Hub.play(_, _, _, _, used) {
+    after read_request returned :transpose(part, sent) {
+      shift = used[part]
+      shift == sent or read_request returned :transpose(part, shift)
+    }
+  }
+
   player = take_player_id() else fail Goodbye.full
   seat = Seat { player }
   connection.send(wire.welcome)
