@@ -31,7 +31,7 @@ The bass starts 36, the harmony 64 and the melody 88, which is 100 folded down. 
 
 ## What a `B` box plays
 - **Folding.** A note outside the box's range moves into it by as few octaves as it takes. Notes that land on one pitch share a voice, which sounds while any of them is held.
-- **Choosing.** At each new note the box keeps the melody, then the bass, then the newest of the rest. The melody is the highest key that's down, or if none is, the highest note that a pedal holds. The bass is the lowest note held by a key or a pedal. Both go by the pitch that was played, before folding.
+- **Choosing.** At each new note the box keeps the melody, then the bass, then the newest of the rest. The melody is the highest key that's down, or if none is, the highest note that a pedal holds. The bass is the lowest note held by a key or a pedal. Both go by the pitch that was played, after any shift and before folding.
 - **Releasing.** A release frees a voice only if nobody holds its pitch any more. The best note that's waiting then gets it.
 - **Arpeggios.** If the box asks, and there are more pitches than voices, all the voices but one keep the best notes. The other notes take turns on the last, from low to high.
 
@@ -84,13 +84,16 @@ Each of these holds for every input to the code that it's about, whenever that c
 - A box's `N`, `R` and `A` commands are encoded as the table says.
 
 **Held notes**
-- A start or a release changes no note but that player's own, on that part and pitch. A start is refused only if its player holds 256 notes, and then it changes nothing.
+- A start or a release changes no note but that player's own on that part: those of its key, and for a start, any that only the pedal holds at its pitch. A start is refused only if its player holds 256 notes, and then it changes nothing.
+- A start plays its key moved by its part's shift. If that's outside 0 to 127, it changes nothing and isn't refused.
+- A release lifts the note that its key started, whatever the shift is by then. No start ends a pitch that a pedal holds.
 - A pedal moves only when its own player moves it or leaves. While it's down it keeps their released notes on its part, and lifting it ends just those.
 - No note is held once its key and its pedal are both up, or once its player has left. Nothing that one player does changes which notes another holds.
 
 **Keyboards and boxes**
 - A keyboard gets a player number that no other has, unless 32 have joined. Its connection plays only as that player, and that player leaves when the hub ends the connection.
 - Each gesture that's played is the one that the keyboard last sent, and a box gets the subscription that it asked for.
+- A part's shift is that of the latest `T` that its own keyboard sent for that part, or 64 if there's been none.
 - Each change makes a new version of the jam, which never changes afterward. A box that asks for the version after its own gets it, or gets the latest if it's new or over 129 behind. A box waits for a change only after it has been told that there's no later version.
 
 **What a `B` box plays.** A *new note* here is one that the box can play, that's still held, and that was struck since the box last caught up. To a box that has just joined, all of its held notes are new.
@@ -116,10 +119,11 @@ The proofs stop at the socket and the clock. These are tested on a simulated net
 - That a box is woken by each change, asks for the right version, and is sent all the commands that were chosen for it, even after it has stalled. Also that its notes are released before a goodbye.
 - That a box that has fallen behind skips to the present, on real sockets too.
 - That a box that stalls, or floods the hub with heartbeats, holds nobody up. On real sockets, notes are timed while 223 boxes flood.
+- That a `T` gets no reply and sends boxes nothing, and that only a keyboard may send one.
 - The welcome and the goodbyes, and the timing of arpeggios and heartbeats.
 - That a frame that's too long is refused at once, and that a `V` frame isn't.
 
-Random jams are compared with a separate model for these, with boxes that follow every change, join late or skip changes.
+Random jams are compared with a separate model for these, with players who transpose or don't, and boxes that follow every change, join late or skip changes.
 - On a `B` box, which notes besides the melody and the bass sound after a new note, and that a new note waits for its turn in an arpeggio.
 - On a `V` box, which notes the bass, harmony and other melody voices take, when a voice keeps its pitch, and where an arpeggio starts or goes in mid-turn. Also that only the difference is sent, in voice order.
 - New attacks, and their velocities.
