@@ -77,16 +77,18 @@ A frame is one byte that gives the size of its body, and then the body: an ASCII
 The hub takes 256 connections, of which 32 may be keyboards, and each keyboard may hold 256 notes. On loopback, with 7 keyboards and 13 boxes, a note took under 0.1 ms to reach a box. At all the limits it took about 7 ms, or 0.3 s with every keyboard sending flat out, in 36 MB of memory. With 220 boxes of 127 voices, each in a 1 ms arpeggio, it took about 40 ms. At all the limits with `V` boxes of 16 voices, it took about 15 ms, or 1 to 1.5 s with every keyboard sending flat out, in 40 MB.
 
 ## What's proved
-Each of these holds for every input to the code that it's about, whenever that code returns.
+Each of these holds for every input to the code that it's about, whenever that code returns. The claims take their limits from the code, so the numbers themselves, such as 256 notes, 32 keyboards and shifts of 16 to 112, are only tested.
 
 **Frames**
 - Each frame that the hub accepts is read whole, and means what the table above says. The parser accepts every frame in that table, and no other.
 - A box's `N`, `R` and `A` commands are encoded as the table says.
 
 **Held notes**
-- A start or a release changes no note but that player's own on that part: those of its key, and for a start, any that only the pedal holds at its pitch. A start is refused only if its player holds 256 notes, and then it changes nothing.
+- A start or a release changes only that player's own notes on that part.
 - A start plays its key moved by its part's shift. If that's outside 0 to 127, it changes nothing and isn't refused.
-- A release lifts the note that its key started, whatever the shift is by then. No start ends a pitch that a pedal holds.
+- A start replaces its key's note if that key is still down, even under the pedal. It also replaces any note at its own pitch that only the pedal holds. It ends no other note.
+- A start is refused only if its player holds 256 notes, and then it changes nothing.
+- A release lifts the note that its key started, whatever the shift is by then, and lifts no other.
 - A pedal moves only when its own player moves it or leaves. While it's down it keeps their released notes on its part, and lifting it ends just those.
 - No note is held once its key and its pedal are both up, or once its player has left. Nothing that one player does changes which notes another holds.
 
@@ -94,12 +96,12 @@ Each of these holds for every input to the code that it's about, whenever that c
 - A keyboard gets a player number that no other has, unless 32 have joined. Its connection plays only as that player, and that player leaves when the hub ends the connection.
 - Each gesture that's played is the one that the keyboard last sent, and a box gets the subscription that it asked for.
 - A part's shift is that of the latest `T` that its own keyboard sent for that part, or 64 if there's been none.
-- Each change makes a new version of the jam, which never changes afterward. A box that asks for the version after its own gets it, or gets the latest if it's new or over 129 behind. A box waits for a change only after it has been told that there's no later version.
+- The hub keeps the jam's recent changes in order. A box that asks for the next one gets it, or skips to the present if it's new or over 129 changes behind. A box waits for more only after it has been told that there are none left.
 
 **What a `B` box plays.** A *new note* here is one that the box can play, that's still held, and that was struck since the box last caught up. To a box that has just joined, all of its held notes are new.
 - A box that obeys its commands never has more sounding notes than voices. No command starts a busy voice, or names a voice that the box doesn't have.
 - Once a box has caught up with the jam, each pitch that it sounds or has in its arpeggio is a note that somebody holds on one of its parts, moved into its range by the fewest octaves. No voice is then silent while such a note waits.
-- If there's no new note, catching up leaves each pitch that anybody still holds on its voice, and sends no release for it. So a release, a pedal, a disconnect or a strike on another part never silences it. Free voices go to the waiting notes in order: the melody, the bass, and then the newest.
+- If there's no new note, catching up leaves each pitch that anybody still holds on its voice, and sends no release for it. So a release, a pedal, a disconnect or a strike that the box can't play never silences it, though an arpeggio's next step may. Free voices go to the waiting notes in order: the melody, the bass, and then the newest.
 - If there is a new note, the melody then sounds, and with two voices so does the bass. A box that asks for arpeggios needs one more voice for each.
 - After an arpeggio's step no voice is silent. The melody sounds if the box has two voices, and the bass too if it has three. Of the pitches that take turns, the next one up sounds, or the lowest after the highest.
 - Choosing a box's commands never panics.
@@ -109,7 +111,7 @@ Each of these holds for every input to the code that it's about, whenever that c
 - A box that obeys its commands never has more sounding notes than voices. No command starts a busy voice, or names a voice that the box doesn't have.
 - Once a box has caught up with the jam, each voice sounds only a note that somebody holds and that it can play. No voice is then silent while a note that it can play goes unheard.
 - If there is a new note, the first melody voice then sounds the melody of the notes that it can play.
-- If there's no new note, each note that was heard and is still held is heard afterward, on the same voice or another. So a release, a pedal or a disconnect never silences it.
+- If there's no new note, each note that was heard and is still held is heard afterward, on the same voice or another. So a release, a pedal or a disconnect never silences it, though an arpeggio's next step may.
 - The arpeggio voice has just the notes that it can play and that no other voice has. A step changes no other voice, and goes to the next pitch up, or to the lowest after the highest.
 - Choosing a box's commands never panics.
 
