@@ -1,8 +1,7 @@
 # Notes
 
 ## Open questions about the spec
-- **Does a note that only the pedal holds end when its key is struck again under another shift?** It doesn't, since a pedal has never let a pitch go before it's lifted. So a player can hold a bass note with the pedal, shift up, and play over it with the same keys.
-- **What if a key that's still down is struck again under another shift?** The new note replaces the old one, so one release is still enough. But if the strike lands outside 0 to 127 it changes nothing, and the old note lasts until that release.
+None.
 
 ## Rules that must always hold
 1. My box never has more sounding notes than it has voices.
@@ -31,6 +30,8 @@
 - A key that's struck twice needs only one release. Releasing a key that isn't down, or repeating a pedal's position, does nothing.
 - A pedal holds only its own player's notes, on its own part. Those notes count toward the player's 256.
 - A `T` doesn't move the notes that are already held. A release ends the note that its key started, whatever the shift is by then.
+- A note that only the pedal holds doesn't end when its key is struck again under another shift. So a player can hold a bass note with the pedal, shift up, and play over it with the same keys.
+- If a key that's still down is struck again under another shift, the new note replaces the old one, even under the pedal, so one release is still enough. But a strike that lands outside 0 to 127 changes nothing, and the old note lasts until that release.
 - Two of a player's keys that are down on one pitch are two notes, and each needs its own release. A strike replaces any of that player's notes on its part and pitch that only the pedal holds.
 - Notes that share a voice have the velocity of the newest, and a note that gets a voice back starts afresh.
 - A note that's struck during an arpeggio doesn't restart the beat, and waits for its turn unless it earns a steady voice. A step that's missed altogether isn't made up.
