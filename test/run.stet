@@ -5,43 +5,10 @@ import net
 import settings
 import sockets { Sockets }
 import tasks
+import ./client { Client, join }
 
 const keyboard_count = 32
 const box_count = 224
-
-type Client { socket: net.Conn, unread: List<u8> = [] }
-
-fn Client.new(port: net.Port, hello: [u8]) -> Client {
-  socket = net.connect("127.0.0.1", port)
-  socket.add(hello)
-  Client { socket }
-}
-
-fn join(port: net.Port, hello: [u8]) -> Client {
-  var client = Client(port, hello)
-  client.await_frame("W")
-  client
-}
-
-// Returns the body of the next frame that isn't a heartbeat.
-fn Client.next_frame(edit self) -> List<u8> {
-  deadline = Clock.monotonic() + 30s
-  loop {
-    while @unread.is_empty() or @unread.size <= @unread[0] {
-      @unread.append(@socket.next() else panic("the server closed a connection"))
-    }
-
-    body = copy @unread[1..1 + @unread[0]]
-    @unread.remove_range(0, 1 + body.size)
-    if not body.is_empty() { return body }
-    if Clock.monotonic() > deadline { panic("a frame never came") }
-  }
-}
-
-fn Client.await_frame(edit self, expected: [u8]) {
-  body = @next_frame()
-  if body != expected { panic("expected {expected}, but got {body}") }
-}
 
 // A two-voice box for all parts and pitches, without arpeggios.
 const box_hello: List<u8> = [7, 'B', 255, 255, 0, 127, 2, 0]
@@ -61,13 +28,13 @@ fn check_bursts(port: net.Port, keyboards: [Client], heartbeats: Size) {
     keyboard.socket.add(List.filled(200, note).join([]))
   }
 
-  tasks.each(edit boxes, (_, box) => box.await_short_notes(200 * keyboard_count))
+  tasks.each(edit boxes, (_, box) => await_short_notes(edit box, 200 * keyboard_count))
 }
 
-fn Client.await_short_notes(edit self, count: Int) {
+fn await_short_notes(edit box: Client, count: Int) {
   var starts = 0, releases = 0
   while releases < count {
-    if @next_frame()[0] == 'N' { starts += 1 } else { releases += 1 }
+    if box.next_frame()[0] == 'N' { starts += 1 } else { releases += 1 }
   }
 
   if starts != releases {
