@@ -15,16 +15,22 @@ pub fn join(port: net.Port, hello: [u8]) -> Client {
   client
 }
 
+// Returns the body of the next frame, which is empty for a heartbeat.
+pub fn Client.next_body(edit self) -> List<u8> {
+  while @unread.is_empty() or @unread.size <= @unread[0] {
+    @unread.append(@socket.next() else panic("the server closed a connection"))
+  }
+
+  body = copy @unread[1..1 + @unread[0]]
+  @unread.remove_range(0, 1 + body.size)
+  body
+}
+
 // Returns the body of the next frame that isn't a heartbeat.
 pub fn Client.next_frame(edit self) -> List<u8> {
   deadline = Clock.monotonic() + 30s
   loop {
-    while @unread.is_empty() or @unread.size <= @unread[0] {
-      @unread.append(@socket.next() else panic("the server closed a connection"))
-    }
-
-    body = copy @unread[1..1 + @unread[0]]
-    @unread.remove_range(0, 1 + body.size)
+    body = @next_body()
     if not body.is_empty() { return body }
     if Clock.monotonic() > deadline { panic("a frame never came") }
   }

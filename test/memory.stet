@@ -1,0 +1,68 @@
+// Runs the built hub with little memory, which a simulation can't do. However little it has,
+// players who have gone must lose their notes and free their seats.
+import net
+import settings
+import tasks
+import ./client { Client, join }
+import ./hub_process
+
+const keyboard_hello: List<u8> = [1, 'K']
+const box_hello: List<u8> = [7, 'B', 255, 255, 0, 127, 3, 0]
+
+// Each keyboard strikes keys 0 to 127 on parts 0 and 1, and two seconds later they all close.
+fn check_burst(port: net.Port, keyboard_count: Size) {
+  var box = join(port, box_hello)
+  keyboards = List.filled_by(keyboard_count, _ => join(port, keyboard_hello))
+  for keyboard in keyboards {
+    for n in 0..256 { keyboard.socket.add([4, 'N', u8(n / 128), u8(n % 128), 100]) }
+  }
+
+  _ = tasks.sleep(2s)
+  for keyboard in keyboards {
+    if not is_undisturbed(keyboard) { panic("a keyboard was dropped") }
+    Net.close(keyboard.socket)
+  }
+
+  await_silence(edit box, 20s)
+  check_empty(port)
+}
+
+// Whether the hub has left the connection open, and sent nothing more on it.
+fn is_undisturbed(keyboard: Client) -> Bool {
+  _ = tasks.limit_waits(1ms, () => keyboard.socket.next()) catch e { return e.cause is :timed_out }
+  false
+}
+
+// Obeys a box's commands until its notes have all ended, and a heartbeat shows that no more follow.
+fn await_silence(edit box: Client, patience: Duration) {
+  deadline = Clock.monotonic() + patience
+  var sounding = Set.of([box.next_frame()[1]])
+  while Clock.monotonic() < deadline {
+    match box.next_body() {
+      ['N', voice, _, _] => { sounding.add(voice) }
+      ['R', voice, _] => { sounding.swap_remove(voice) }
+      ['A', _, _, _] => {}
+      [] => if sounding.is_empty() { return }
+      else => panic("a box was dropped")
+    }
+  }
+
+  panic("a box still has {sounding.size} notes, though every player has gone")
+}
+
+// A new box gets no note until one is played, and every seat is free.
+fn check_empty(port: net.Port) {
+  var box = join(port, box_hello)
+  keyboards = List.filled_by(32, _ => join(port, keyboard_hello))
+  keyboards[0].socket.add([4, 'N', 0, 60, 1])
+  box.await_frame(['N', 0, 60, 1])
+}
+
+fn main() {
+  port = settings.port("PORT") else panic("PORT isn't set")
+  for (megabytes, keyboard_count) in [(32, 32), (16, 16)] {
+    hub = hub_process.start_with_memory(port, megabytes)
+    check_burst(port, keyboard_count)
+    hub_process.stop(hub)
+  }
+}
