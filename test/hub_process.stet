@@ -34,6 +34,9 @@ pub fn start_with_memory(port: net.Port, megabytes: Int) -> exec.Child {
   start(command(port), exec.Start { output: :pipe, error: :inherit, env: [memory_limit(needed)] })
 }
 
+// No Stet program runs in less than 16 MB.
+pub fn start_with_least_memory(port: net.Port) -> exec.Child { start_with_memory(port, 16) }
+
 fn memory_limit(megabytes: Int) -> exec.Variable {
   exec.Variable { name: "STET_MEMORY", value: "{megabytes}M" }
 }

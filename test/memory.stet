@@ -9,9 +9,17 @@ import ./hub_process
 const keyboard_hello: List<u8> = [1, 'K']
 const box_hello: List<u8> = [7, 'B', 255, 255, 0, 127, 3, 0]
 
+// A box with 16 voices for all parts and pitches, which take the first three jobs in turn.
+fn band_hello() -> List<u8> {
+  var hello: List<u8> = [82, 'V', 0]
+  for voice in u8(0)..16 { hello.extend([voice % 3, 255, 255, 0, 127]) }
+  hello
+}
+
 // Each keyboard strikes keys 0 to 127 on parts 0 and 1, and two seconds later they all close.
-fn check_burst(port: net.Port, keyboard_count: Size) {
-  var box = join(port, box_hello)
+pub fn check_burst(port: net.Port, keyboard_count: Size, band_count: Size, patience: Duration) {
+  var boxes = List.filled_by(band_count, _ => join(port, band_hello()))
+  boxes.push(join(port, box_hello))
   keyboards = List.filled_by(keyboard_count, _ => join(port, keyboard_hello))
   for keyboard in keyboards {
     for n in 0..256 { keyboard.socket.add([4, 'N', u8(n / 128), u8(n % 128), 100]) }
@@ -23,7 +31,47 @@ fn check_burst(port: net.Port, keyboard_count: Size) {
     Net.close(keyboard.socket)
   }
 
-  await_silence(edit box, 20s)
+  tasks.each(edit boxes, (_, box) => await_silence(edit box, patience))
+  check_empty(port)
+}
+
+// The jam that takes the most memory: every pedal is down, every keyboard has 256 notes, and every
+// other place has a box, which is following them. Then the players go, each in one of four ways.
+fn check_largest_jam(port: net.Port) {
+  var boxes: List<Client> = [join(port, box_hello)]
+  keyboards = List.filled_by(32, _ => join(port, keyboard_hello))
+  for i, keyboard in keyboards {
+    for part in u8(0)..16 { keyboard.socket.add([3, 'P', part, 1]) }
+    for n in 0..256 {
+      (part, key) = (u8((2 * i + n / 128) % 16), u8(n % 128))
+      keyboard.socket.add([4, 'N', part, key, 100])
+
+      // A `V` box has to keep both notes where a newer one is held only by a pedal.
+      if i >= 24 { keyboard.socket.add([3, 'R', part, key]) }
+    }
+  }
+
+  _ = tasks.sleep(2s)
+  while boxes.size < 223 {
+    for keyboard in keyboards {
+      if not is_undisturbed(keyboard) { panic("a keyboard was dropped") }
+      keyboard.socket.add([0])
+    }
+
+    for _ in 0..37 { boxes.push(join(port, band_hello())) }
+  }
+
+  for i, keyboard in keyboards {
+    match i % 4 {
+      0 => Net.close(keyboard.socket)
+      1 => net.reset(keyboard.socket)
+      2 => keyboard.socket.add([1, '?'])
+      else => {}  // It falls silent.
+    }
+  }
+
+  tasks.each(edit boxes, (_, box) => await_silence(edit box, 60s))
+  for keyboard in keyboards { Net.close(keyboard.socket) }
   check_empty(port)
 }
 
@@ -62,7 +110,11 @@ fn main() {
   port = settings.port("PORT") else panic("PORT isn't set")
   for (megabytes, keyboard_count) in [(32, 32), (16, 16)] {
     hub = hub_process.start_with_memory(port, megabytes)
-    check_burst(port, keyboard_count)
+    check_burst(port, keyboard_count, band_count: 0, patience: 20s)
     hub_process.stop(hub)
   }
+
+  hub = hub_process.start_with_least_memory(port)
+  check_largest_jam(port)
+  hub_process.stop(hub)
 }

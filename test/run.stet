@@ -1,11 +1,11 @@
-// Runs the built server on real sockets, with as many clients and notes as it allows. It starts in
-// an empty folder, with the program's path in PROGRAM and a free port in PORT.
-import exec
+// Runs the built server on real sockets, with as many clients and notes as it allows, and as little
+// memory. It starts in an empty folder, with the program's path in PROGRAM and a free port in PORT.
 import net
 import settings
 import sockets { Sockets }
 import tasks
 import ./client { Client, join }
+import ./hub_process
 
 const keyboard_count = 32
 const box_count = 224
@@ -246,12 +246,8 @@ fn check_heartbeat_flood(port: net.Port) {
 }
 
 fn main() {
-  program = Env.get("PROGRAM") else panic("PROGRAM isn't set")
   port = settings.port("PORT") else panic("PORT isn't set")
-  command = exec.any_program(program, ["--listen", "127.0.0.1:{port}"])
-  :started(server) = exec.start(command, exec.Start { output: :pipe, error: :inherit })
-    else panic("the server didn't start")
-  if Exec.stream(server, :output)?.next() is none { panic("the server didn't start") }
+  hub = hub_process.start_with_least_memory(port)
 
   keyboards = join_keyboards(port)
   check_bursts(port, keyboards, heartbeats: 0)
@@ -266,5 +262,5 @@ fn main() {
   check_full_hub_of_bands(port, next_keyboards)
   check_heartbeat_flood(port)
 
-  if exec.stop(server, :term, 10s) is not :exited(0) { panic("the server didn't stop cleanly") }
+  hub_process.stop(hub)
 }
