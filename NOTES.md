@@ -13,6 +13,7 @@ None.
 7. Each voice of my `V` box plays only notes held on its own parts, in its own range, and is never silent while a note that it can play goes unheard.
 8. My shift never changes anybody else's notes, or mine on another part.
 9. A keyboard that never sends `T` plays exactly as it would if there were no `T`, and no slower.
+10. However little memory the hub has, every note of a player who has gone is released, and their seat is free.
 
 ## Other rules
 - A part is one of 16 numbered channels, as in MIDI, and any player may play on any part.
