@@ -1,4 +1,5 @@
-// Stops the built hub with real signals and a real terminal.
+// Stops the built hub with real signals and a real terminal. However it's asked to stop, it has to
+// release every box's notes and say goodbye.
 import exec
 import net
 import settings
@@ -10,43 +11,77 @@ import ./hub_process
 // In a session of its own, the hub ignores no signal just because this script does.
 const detached = exec.Start { output: :pipe, error: :inherit, group: :new_session }
 
+const in_terminal = exec.Start { output: :terminal, error: :terminal }
+
+const box_hello: List<u8> = [7, 'B', 255, 255, 0, 127, 3, 0]
+const band_hello: List<u8> = [7, 'V', 0, 0, 255, 255, 0, 127]
+
 fn signal(hub: exec.Child, kind: unix.SignalKind) {
   if Exec.signal(hub, kind, false) is not :done { panic("a signal wasn't sent") }
 }
 
-// Returns a box, and a keyboard whose 60 it's sounding.
-fn begin_note(port: net.Port) -> (Client, Client) {
-  var box = join(port, [7, 'B', 255, 255, 0, 127, 3, 0])
+// Returns a box of each kind, and a keyboard whose 60 they're sounding.
+fn begin_note(port: net.Port) -> (List<Client>, Client) {
+  var boxes: List<Client> = [join(port, box_hello), join(port, band_hello)]
   ann = join(port, [1, 'K', 4, 'N', 0, 60, 100])
-  box.await_frame(['N', 0, 60, 100])
-  (box, ann)
+  for edit box in boxes { box.await_frame(['N', 0, 60, 100]) }
+  (boxes, ann)
 }
 
-fn check_hangup(port: net.Port) {
-  hub = hub_process.start(hub_process.command(port), detached)
-  var (box, ann) = begin_note(port)
-  signal(hub, :hup)
-  box.await_frame(['R', 0, 60])
-  box.await_frame(['X', 4])
+type Request = signal(unix.SignalKind) | press_ctrl_c | close_terminal
+
+fn check_stop(port: net.Port, requests: [Request]) {
+  hub = hub_process.start(hub_process.command(port), in_terminal)
+  terminal = Exec.stream(hub, :output) else panic("the hub has no terminal")
+  var (boxes, ann) = begin_note(port)
+  for request in requests {
+    match request {
+      :signal(kind) => signal(hub, kind)
+      :press_ctrl_c => terminal.add([3])
+      :close_terminal => Net.close(terminal)
+    }
+
+    _ = tasks.sleep(1ms)
+  }
+
+  for edit box in boxes {
+    box.await_frame(['R', 0, 60])
+    box.await_frame(['X', 4])
+  }
+
   ann.await_frame(['X', 4])
   if tasks.limit_waits(10s, () => exec.wait_for_end(hub)) is not :exited(0) {
-    panic("the hub didn't stop cleanly")
+    panic("the hub didn't stop cleanly after {requests}")
   }
 }
 
 fn check_nohup(port: net.Port) {
   hub = hub_process.start(exec.any_program("nohup", hub_process.command(port).words()), detached)
-  var (box, ann) = begin_note(port)
+  var (boxes, ann) = begin_note(port)
   signal(hub, :hup)
-  if not box.next_body().is_empty() { panic("a box got more than a heartbeat") }
+  for edit box in boxes {
+    if not box.next_body().is_empty() { panic("a box got more than a heartbeat") }
+  }
+
   ann.socket.add([3, 'R', 0, 60, 4, 'N', 0, 64, 100])
-  box.await_frame(['R', 0, 60])
-  box.await_frame(['N', 0, 64, 100])
+  for edit box in boxes {
+    box.await_frame(['R', 0, 60])
+    box.await_frame(['N', 0, 64, 100])
+  }
+
   hub_process.stop(hub)
 }
 
 fn main() {
   port = settings.port("PORT") else panic("PORT isn't set")
   check_nohup(port)
-  check_hangup(port)
+
+  // A terminal that closes often sends SIGHUP twice, and may close on a hub that's stopping.
+  requests: List<Request> = [:signal(:term), :press_ctrl_c, :signal(:hup), :close_terminal]
+  for first in requests {
+    check_stop(port, [first])
+    for second in [Request.signal(:term), :signal(:hup), :close_terminal] {
+      if second != first or second is :signal(_) { check_stop(port, [first, second]) }
+    }
+  }
 }
