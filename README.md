@@ -5,7 +5,7 @@ A broker that copies live notes from keyboards to sound boxes with very few voic
     stet build
     tmp/main --listen 127.0.0.1:9000
 
-To jam across a network, listen on `0.0.0.0:9000`. There's no sign-in, so use a network that you trust. Stop the hub with Ctrl-C or SIGTERM, which release every box's notes. Closing its terminal only breaks the connections.
+To jam across a network, listen on `0.0.0.0:9000`. There's no sign-in, so use a network that you trust. Stop the hub with Ctrl-C, SIGTERM or SIGHUP, or by closing its terminal. Each releases every box's notes, and then says `X 4`. A hub that was started by `nohup` ignores SIGHUP, and outlives its terminal.
 
 **The hub needs 64 MB of memory,** which leaves room for its largest jam, of about 40 MB. With less it refuses to start, says how much it needs, and exits with 2. It goes by `STET_MEMORY`, as in `STET_MEMORY=64M`, or else by its container's limit or the machine's memory. A container also counts the system's memory for sockets, so give one 96 MB, and set `STET_MEMORY=64M`.
 
@@ -124,6 +124,7 @@ The proofs stop at the socket and the clock. These are tested on a simulated net
 - That a box that has fallen behind skips to the present, on real sockets too.
 - That a box that stalls, or floods the hub with heartbeats, holds nobody up. On real sockets, notes are timed while 223 boxes flood.
 - That 64 MB is enough, and that the hub refuses less. The figure is measured: test/run.stet, test/memory.stet and slow/memory.stet fill the hub in the least memory that it accepts, and check that players who go leave no note and free their seats.
+- That each way of stopping the hub releases the notes and says goodbye, and that `nohup` keeps it running. test/stopping.stet uses real signals and a real terminal.
 - That a `T` gets no reply and sends boxes nothing, and that only a keyboard may send one.
 - The welcome and the goodbyes, and the timing of arpeggios and heartbeats.
 - That a frame that's too long is refused at once, and that a `V` frame isn't.

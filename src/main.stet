@@ -5,8 +5,10 @@
 import cli
 import net
 import runtime
+import sockets
 import tasks
 import server/listener
+import ./hangup { TermOrHangup }
 import ./hub { SharedHub }
 import ./talk
 
@@ -27,15 +29,17 @@ fn main() {
     tasks.quit(2)
   }
 
-  with SharedHub = hub.new() {
-    has_listened = listener.serve(
-      address.host,
-      address.port,
-      talk.options,
-      port => Console.line("listening on {address.line_with_port(port)}"),
-      connection => talk.handle_connection(edit connection),
-      talk.send_goodbye,
-    )
-    if not has_listened { tasks.quit(1) }
-  }
+  sockets.receive_signals([:hup], hangups => {
+    with SharedHub = hub.new(), Signal = TermOrHangup { hangups } {
+      has_listened = listener.serve(
+        address.host,
+        address.port,
+        talk.options,
+        port => Console.line("listening on {address.line_with_port(port)}"),
+        connection => talk.handle_connection(edit connection),
+        talk.send_goodbye,
+      )
+      if not has_listened { tasks.quit(1) }
+    }
+  })
 }
