@@ -51,6 +51,20 @@ spec fn Note.is_touched_by(self, player: Int, gesture: Gesture, shifts: Shifts) 
   }
 }
 
+// Whether the gesture would give its player a note too many, unless one of `notes` ends.
+spec fn needs_room(notes: [Note], player: Int, gesture: Gesture, shifts: Shifts) -> Bool {
+  gesture.makes_note(shifts)
+    and notes.count(note => note.player == player) >= 256
+    and notes.all(note => not note.is_touched_by(player, gesture, shifts))
+}
+
+// Whether this was struck longest ago, of the player's notes that only a pedal holds.
+spec fn Note.is_oldest_sustained(self, player: Int, notes: [Note]) -> Bool {
+  @player == player and not @is_key_down and every other in notes {
+    if other.player == player and not other.is_key_down { @strike <= other.strike }
+  }
+}
+
 pub data TooManyNotes {}
 
 // The notes that are held, oldest first. Players who hold the same pitch have a note each.
@@ -63,9 +77,7 @@ pub type Jam {
   claim every note in @notes { note.is_key_down or @pedals.has((note.player, note.part)) }
   claim @last_strike >= 0 and every note in @notes { 1 <= note.strike <= @last_strike }
   claim is_oldest_first(@notes)
-  claim every player: Int {
-    @notes.count(note => note.player == player) <= max_notes_per_player
-  }
+  claim every player: Int { @notes.count(note => note.player == player) <= 256 }
 
 pub spec fn is_oldest_first(notes: [Note]) -> Bool {
   every later in 0..notes.size {
@@ -80,9 +92,18 @@ pub fn Jam.play(edit self, player: Int, gesture: Gesture, shifts: Shifts = no_sh
   claim every note in old @notes { note.player == player or @notes.has(note) }
   claim every note in @notes { note.player == player or (old @notes).has(note) }
 
-  // Nor does it touch the player's own other notes.
+  // Nor does it touch the player's own other notes, except for the one that has to make room.
+  spec is_crowded = needs_room(old @notes, player, gesture, shifts)
   claim every note in old @notes {
-    note.is_touched_by(player, gesture, shifts) or @notes.has(note)
+    note.is_touched_by(player, gesture, shifts)
+      or @notes.has(note) != (is_crowded and note.is_oldest_sustained(player, old @notes))
+  }
+
+  // However crowded it gets, a strike never ends the note of another key that's down.
+  claim if gesture is :start(part, key, _) {
+    every note in old @notes {
+      if note.is_key_down and (note.part != part or note.key != key) { @notes.has(note) }
+    }
   }
 
   claim every note in @notes {
@@ -100,17 +121,15 @@ pub fn Jam.play(edit self, player: Int, gesture: Gesture, shifts: Shifts = no_sh
     }
   }
 
-  // A start adds the newest note, and nothing is refused unless the player is at the limit.
+  // A start adds the newest note, and is refused only if the player has 256 other keys down.
   claim if succeeds and gesture is :start(part, key, velocity) and gesture.makes_note(shifts) {
     pitch = Pitch(landing(part, key, shifts))
     @last_strike > old @last_strike
       and @notes.last() == Note { player, part, key, pitch, velocity, strike: @last_strike }
   }
 
-  claim if fails {
-    gesture.makes_note(shifts)
-      and (old @notes).count(note => note.player == player) >= max_notes_per_player
-  }
+  claim fails
+    == (is_crowded and (old @notes).all(note => note.player != player or note.is_key_down))
 
   claim if fails { identical(self, old self) }
 
@@ -142,8 +161,9 @@ pub fn Jam.play(edit self, player: Int, gesture: Gesture, shifts: Shifts = no_sh
     }
   }
 
-  // However the shift has changed, a strike never silences a pitch that a pedal holds.
-  claim if gesture is :start(_, _, _) {
+  // However the shift has changed, a strike that has room never silences a pitch that a pedal
+  // holds.
+  claim if gesture is :start(_, _, _) and not is_crowded {
     every note in old @notes {
       note.is_key_down or any kept in @notes {
         kept.player == note.player and kept.part == note.part and kept.pitch == note.pitch
