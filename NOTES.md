@@ -14,6 +14,8 @@ None.
 8. My shift never changes anybody else's notes, or mine on another part.
 9. A keyboard that never sends `T` plays exactly as it would if there were no `T`, and no slower.
 10. However little memory the hub has, every note of a player who has gone is released, and their seat is free.
+11. Making room for my note never ends a note whose key is down, or anybody else's note.
+12. A keyboard never holds more than 256 notes.
 
 ## Other rules
 - A part is one of 16 numbered channels, as in MIDI, and any player may play on any part.
@@ -21,7 +23,6 @@ None.
 - A note that no octave brings into a range is left out.
 - Anyone who can reach the port may play or listen, and one hub is one jam.
 - A note that only the pedal holds isn't the melody while any key is down, even a left-hand note or another player's bass. For a melody voice, only the notes that it's choosing from count.
-- A keyboard is disconnected at its 257th note, even if the pedal holds the others.
 - A box needn't show that it's alive. One that loses power in a quiet jam keeps its place until the system gives up on it, which on Linux takes about 15 minutes. Boxes may take all 256 places, and leave none for a keyboard.
 - There's no limit on the pace of gestures or arpeggios, though a great many of them delay everybody's notes.
 - A box that joins in mid-chord starts with the notes that are held.

@@ -66,9 +66,11 @@ A frame is one byte that gives the size of its body, and then the body: an ASCII
 | `N` voice, pitch, velocity | Start this pitch on a voice that's silent. Voices count from 0. |
 | `R` voice, pitch | Release that voice. |
 | `A` voice, pitch, velocity | The pitch on that voice was struck again. Restart its envelope, or ignore this. |
-| `X` reason | Goodbye: 1 bad frame, 2 the hub is full, 3 silent for too long, 4 shutting down, 5 too many notes held. |
+| `X` reason | Goodbye: 1 bad frame, 2 the hub is full, 3 silent for too long, 4 shutting down, 5 too many keys down. |
 
 **A keyboard that transposes goes on sending its own key numbers** in `N` and `R`, and boxes go by the shifted pitch for everything. A `T` gets no reply, and doesn't move the notes that are already held. A strike that would land outside 0 to 127 plays nothing, and doesn't count toward the keyboard's 256 notes.
+
+**A keyboard holds at most 256 notes.** A strike that would be its 257th still plays, and ends one note to make room: of that keyboard's notes that only a pedal holds, on any part, the one that was struck longest ago. Boxes see both as one change. A strike that replaces a note needs no room. Only a keyboard whose 256 notes all have their keys down gets `X 5`.
 
 **A keyboard has to send something at least every 5 seconds,** so send a heartbeat each second. Otherwise it's disconnected and its notes are released.
 
@@ -79,19 +81,20 @@ A frame is one byte that gives the size of its body, and then the body: an ASCII
 The hub takes 256 connections, of which 32 may be keyboards, and each keyboard may hold 256 notes. On loopback, with 7 keyboards and 13 boxes, a note took under 0.1 ms to reach a box. At all the limits it took about 7 ms, or 0.3 s with every keyboard sending flat out, in 36 MB of memory. With 220 boxes of 127 voices, each in a 1 ms arpeggio, it took about 40 ms. At all the limits with `V` boxes of 16 voices, it took about 15 ms, or 1 to 1.5 s with every keyboard sending flat out, in 40 MB.
 
 ## What's proved
-Each of these holds for every input to the code that it's about, whenever that code returns. The claims take their limits from the code, so the numbers themselves, such as 256 notes, 32 keyboards and shifts of 16 to 112, are only tested.
+Each of these holds for every input to the code that it's about, whenever that code returns. Apart from the 256 notes, the claims take their limits from the code, so the numbers themselves, such as 32 keyboards and shifts of 16 to 112, are only tested.
 
 **Frames**
 - Each frame that the hub accepts is read whole, and means what the table above says. The parser accepts every frame in that table, and no other.
 - A box's `N`, `R` and `A` commands are encoded as the table says.
 
 **Held notes**
-- A start or a release changes only that player's own notes on that part.
+- A start or a release changes only that player's own notes, and only on that part, unless a start has to make room.
 - A start plays its key moved by its part's shift. If that's outside 0 to 127, it changes nothing and isn't refused.
-- A start replaces its key's note if that key is still down, even under the pedal. It also replaces any note at its own pitch that only the pedal holds. It ends no other note.
-- A start is refused only if its player holds 256 notes, and then it changes nothing.
+- A start replaces its key's note if that key is still down, even under the pedal. It also replaces any note at its own pitch that only the pedal holds.
+- No player holds more than 256 notes. If a start replaces none of its player's 256, it ends the oldest of them that only a pedal holds. A start ends no note but these, so making room never ends one whose key is down, or anybody else's.
+- A start is refused just when it needs that room and all 256 keys are down, and then it changes nothing.
 - A release lifts the note that its key started, whatever the shift is by then, and lifts no other.
-- A pedal moves only when its own player moves it or leaves. While it's down it keeps their released notes on its part, and lifting it ends just those.
+- A pedal moves only when its own player moves it or leaves. While it's down it keeps their released notes on its part, until a start replaces one or needs its room. Lifting it ends just those notes.
 - No note is held once its key and its pedal are both up, or once its player has left. Nothing that one player does changes which notes another holds.
 
 **Keyboards and boxes**

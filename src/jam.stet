@@ -204,11 +204,21 @@ pub fn Jam.play(edit self, player: Int, gesture: Gesture, shifts: Shifts = no_sh
 
 fn Jam.start(edit self, player: Int, part: Part, key: Pitch, pitch: Pitch, velocity: Velocity) {
   struck = Note { player, part, key, pitch, velocity, strike: @last_strike + 1 }
-  others = @notes.count(note => note.player == player and not note.is_replaced_by(struck))
-  if others >= max_notes_per_player { fail TooManyNotes {} }
-  @notes.retain(note => not note.is_replaced_by(struck))
+  if @notes.any(note => note.is_replaced_by(struck)) {
+    @notes.retain(note => not note.is_replaced_by(struck))
+  } else if @notes.count(note => note.player == player) >= max_notes_per_player {
+    @make_room(player)
+  }
+
   @last_strike = struck.strike
   @notes.push(struck)
+}
+
+// Ends the note that was struck longest ago, of the player's that only a pedal holds.
+fn Jam.make_room(edit self, player: Int) {
+  oldest = @notes.find_where(note => note.player == player and not note.is_key_down)
+    else fail TooManyNotes {}
+  @notes.remove(oldest)
 }
 
 fn Jam.release(edit self, player: Int, part: Part, key: Pitch) {

@@ -118,6 +118,30 @@ fn check_shifts(port: net.Port, keyboards: [Client]) {
   box.await_frame(['R', 0, 64])
 }
 
+// Every keyboard's pedals hold a note on part 0, and then 256 more, the last of which crowds it
+// out.
+fn check_long_pedals(port: net.Port, keyboards: [Client]) {
+  var box = join(port, [7, 'B', 0, 1, 0, 127, 1, 0])
+  for keyboard in keyboards {
+    for part in u8(0)..3 { keyboard.socket.add([3, 'P', part, 1]) }
+    keyboard.socket.add([4, 'N', 0, 60, 100, 3, 'R', 0, 60])
+  }
+
+  box.await_frame(['N', 0, 60, 100])
+  for _ in 1..keyboard_count { box.await_frame(['A', 0, 60, 100]) }
+  for keyboard in keyboards {
+    for n in 0..256 {
+      (part, key) = (u8(1 + n / 128), u8(n % 128))
+      keyboard.socket.add([4, 'N', part, key, 100, 3, 'R', part, key])
+    }
+  }
+
+  box.await_frame(['R', 0, 60])
+  for keyboard in keyboards {
+    for part in u8(0)..3 { keyboard.socket.add([3, 'P', part, 0]) }
+  }
+}
+
 // Has every keyboard hold 255 notes, from pitch 1 to pitch 126, and waits until the hub has them.
 fn hold_chords(port: net.Port, keyboards: [Client]) {
   var watcher = join(port, [7, 'B', 0x80, 0, 0, 127, keyboard_count, 0])
@@ -254,6 +278,7 @@ fn main() {
   check_bursts(port, keyboards, heartbeats: 60_000)
   check_backlogs(port, keyboards)
   check_shifts(port, keyboards)
+  check_long_pedals(port, keyboards)
   hold_chords(port, keyboards)
   check_full_hub(port, keyboards)
 
