@@ -18,6 +18,11 @@ DROP_EVERYTHING = ctypes.create_string_buffer(struct.pack("HBBI", 0x06, 0, 0, 0)
 
 KEYBOARD = b"\x01K"
 BOX = b"\x07B\xff\xff\x00\x7f\x03\x00"
+BAND = b"\x07V\x00\x00\xff\xff\x00\x7f"
+
+
+def arpeggio_box(step_ms):
+    return b"\x07B\xff\xff\x00\x7f\x01" + bytes([step_ms])
 
 
 def strike(pitch):
@@ -44,8 +49,17 @@ def expect(client, frame):
     assert received == frame, f"expected {frame}, but got {received}"
 
 
+def connect(port):
+    """Connects with the small receive buffer that README.md advises."""
+    client = socket.socket()
+    client.settimeout(10)
+    client.setsockopt(socket.SOL_SOCKET, socket.SO_RCVBUF, 1024)
+    client.connect(("127.0.0.1", port))
+    return client
+
+
 def join(port, hello):
-    client = socket.create_connection(("127.0.0.1", port), timeout=10)
+    client = connect(port)
     client.sendall(hello)
     expect(client, b"\x01W")
     return client
@@ -65,15 +79,55 @@ def check_dead_boxes():
         _newcomers = [join(port, hello) for hello in [KEYBOARD] + [BOX] * 255]
 
 
-def check_dropout():
+def check_every_death():
+    """Whatever a client was doing when its machine died, its place is free 30 seconds later."""
     with hub() as port:
-        box = join(port, BOX)
-        cut_off(box)
-        time.sleep(10)
-        box.setsockopt(socket.SOL_SOCKET, SO_DETACH_FILTER, 0)
+        ann = join(port, KEYBOARD + strike(60) + strike(64))
+
+        # These die before they've acknowledged anything, even the welcome.
+        early = []
+        for opening in [b"", BOX[:3], b"\x01?", BOX, BAND, KEYBOARD]:
+            early.append(connect(port))
+            cut_off(early[-1])
+            early[-1].sendall(opening)
+
+        # None of these reads. At their death, the quickest arpeggio has filled its box's buffer.
+        hellos = [BOX, BAND, KEYBOARD] + [arpeggio_box(step_ms) for step_ms in [1, 10, 255]]
+        last_words = [b"", b"\0", b"\x01?", None]
+        late = [(join(port, hello), words) for hello in hellos for words in last_words]
+        time.sleep(1)
+        for client, words in late:
+            cut_off(client)
+            if words is None:
+                client.shutdown(socket.SHUT_WR)
+            else:
+                client.sendall(words)
+
+        deadline = time.monotonic() + 30
+        while time.monotonic() < deadline:
+            ann.sendall(b"\0")
+            time.sleep(0.1)
+        _newcomers = [join(port, BOX) for _ in range(255)]
+
+
+def check_dropouts():
+    """Wherever a dropout falls between two heartbeats, the box stays, though it never sends."""
+    with hub() as port:
+        steady = join(port, BOX)
+        boxes = [join(port, hello) for hello in [BOX, BAND] * 5]
+        with ThreadPoolExecutor(len(boxes)) as pool:
+            list(pool.map(drop_out, boxes, [0.13 * i for i in range(len(boxes))]))
         time.sleep(30)
-        ann = join(port, KEYBOARD + strike(60))
-        expect(box, strike(60))
+        _ann = join(port, KEYBOARD + strike(60))
+        for box in [steady] + boxes:
+            expect(box, strike(60))
+
+
+def drop_out(box, delay):
+    time.sleep(delay)
+    cut_off(box)
+    time.sleep(10)
+    box.setsockopt(socket.SOL_SOCKET, SO_DETACH_FILTER, 0)
 
 
 if sys.platform != "linux":
@@ -82,6 +136,7 @@ if sys.platform != "linux":
     sys.exit()
 
 # The checks mostly wait, so they run side by side, each with its own hub.
-with ThreadPoolExecutor(8) as pool:
-    for check in [pool.submit(check_dead_boxes), pool.submit(check_dropout)]:
-        check.result()
+checks = [check_every_death, check_dead_boxes, check_dropouts]
+with ThreadPoolExecutor(len(checks)) as pool:
+    for running in [pool.submit(check) for check in checks]:
+        running.result()
