@@ -23,7 +23,8 @@ None.
 - A note that no octave brings into a range is left out.
 - Anyone who can reach the port may play or listen, and one hub is one jam.
 - A note that only the pedal holds isn't the melody while any key is down, even a left-hand note or another player's bass. For a melody voice, only the notes that it's choosing from count.
-- A box needn't show that it's alive. One that loses power in a quiet jam keeps its place until the system gives up on it, which on Linux takes about 15 minutes. Boxes may take all 256 places, and leave none for a keyboard.
+- A box whose receive buffer stays full for 25 seconds is taken for dead, even in a quiet jam, since its machine acknowledges nothing new.
+- Live boxes may take all 256 places, and leave none for a keyboard.
 - There's no limit on the pace of gestures or arpeggios, though a great many of them delay everybody's notes.
 - A box that joins in mid-chord starts with the notes that are held.
 - Once a box's own receive buffer is full, the hub keeps only a few packets more for it. If it then falls about 128 changes behind, it skips to the present, and misses the notes that came and went. One that accepts no data for 5 seconds while the hub waits to write is disconnected, as is one that reads too slowly to empty its buffer in about that time.

@@ -76,6 +76,8 @@ A frame is one byte that gives the size of its body, and then the body: an ASCII
 
 **A box has to silence itself if its connection breaks,** since the hub can't reach it then. The hub sends it something at least once a second, so a few seconds of nothing also mean a broken link. A box needn't send anything after `B` or `V`, and may send only heartbeats. Before any goodbye, the hub releases the box's notes.
 
+**A box that loses power loses its place within 30 seconds.** The hub gives up on a box whose machine has acknowledged nothing for 25 seconds, so in a quiet jam a dropout of 10 seconds costs it nothing. That relies on Linux's `TCP_USER_TIMEOUT`.
+
 **A slow box should keep its receive buffer small,** a kilobyte or two. When it can't keep up, the hub skips notes to bring it back to the present, but can't take back what the box has already received.
 
 The hub takes 256 connections, of which 32 may be keyboards, and each keyboard may hold 256 notes. On loopback, with 7 keyboards and 13 boxes, a note took under 0.1 ms to reach a box. At all the limits it took about 7 ms, or 0.3 s with every keyboard sending flat out, in 36 MB of memory. With 220 boxes of 127 voices, each in a 1 ms arpeggio, it took about 40 ms. At all the limits with `V` boxes of 16 voices, it took about 15 ms, or 1 to 1.5 s with every keyboard sending flat out, in 40 MB.
@@ -128,6 +130,7 @@ The proofs stop at the socket and the clock. These are tested on a simulated net
 - That a box that stalls, or floods the hub with heartbeats, holds nobody up. On real sockets, notes are timed while 223 boxes flood.
 - That 64 MB is enough, and that the hub refuses less. The figure is measured: test/run.stet, test/memory.stet and slow/memory.stet fill the hub in the least memory that it accepts, and check that players who go leave no note and free their seats.
 - That each way of stopping the hub releases the notes and says goodbye, and that `nohup` keeps it running. test/stopping.stet uses real signals and a real terminal.
+- That a client whose machine has died loses its place within 30 seconds, and that a box survives a dropout of 10. test/dead_boxes.py drops their packets on real sockets, and needs Python 3 and Linux.
 - That a `T` gets no reply and sends boxes nothing, and that only a keyboard may send one.
 - The welcome and the goodbyes, and the timing of arpeggios and heartbeats.
 - That a frame that's too long is refused at once, and that a `V` frame isn't.

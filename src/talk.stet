@@ -19,6 +19,11 @@ const max_silence = 5s
 // A box hears from the hub at least this often, so it can tell a rest from a broken link.
 const heartbeat_interval = 1s
 
+// A box that loses power is only noticed because its machine stops acknowledging the heartbeats. It
+// has to lose its place within 30 seconds, and to survive a dropout of 10. TCP doubles its wait at
+// each try, so its first try after such a dropout may come over 20 seconds after that began.
+const max_unacknowledged = 25s
+
 // How long a box's input is left unread after each read. Without this, boxes that flood the hub
 // with heartbeats would keep it busy, and delay everybody's notes.
 const box_read_interval = 100ms
@@ -138,6 +143,8 @@ fn serve_keyboard(edit connection: Connection) {
 }
 
 fn serve_box(edit connection: Connection, take box: Follower) {
+  // On a system that lacks this option, a dead box keeps its place until TCP gives up.
+  _ = Sockets.set_option(connection.socket, :user_timeout, :time(max_unacknowledged))
   limit_backlog(connection.socket)
   connection.send(wire.welcome)
   feed_box(edit connection, edit box) catch e {
