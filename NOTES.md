@@ -25,7 +25,7 @@ None.
 - A note that only the pedal holds isn't the melody while any key is down, even a left-hand note or another player's bass. For a melody voice, only the notes that it's choosing from count.
 - A box whose receive buffer stays full for 25 seconds is taken for dead, even in a quiet jam, since its machine acknowledges nothing new.
 - Live boxes may take all 256 places, and leave none for a keyboard.
-- There's no limit on the pace of gestures or arpeggios, though a great many of them delay everybody's notes.
+- There's no limit on the pace of gestures or arpeggios, though a great many of them delay everybody's notes, and that delay has no limit either.
 - A box that joins in mid-chord starts with the notes that are held.
 - Once a box's own receive buffer is full, the hub keeps only a few packets more for it. If it then falls about 128 changes behind, it skips to the present, and misses the notes that came and went. One that accepts no data for 5 seconds while the hub waits to write is disconnected, as is one that reads too slowly to empty its buffer in about that time.
 - The hub reads at most 4 KB from a box in each tenth of a second. So a bad frame or a close that follows a flood of heartbeats is noticed late.

@@ -80,7 +80,21 @@ A frame is one byte that gives the size of its body, and then the body: an ASCII
 
 **A slow box should keep its receive buffer small,** a kilobyte or two. When it can't keep up, the hub skips notes to bring it back to the present, but can't take back what the box has already received.
 
-The hub takes 256 connections, of which 32 may be keyboards, and each keyboard may hold 256 notes. On loopback, with 7 keyboards and 13 boxes, a note took under 0.1 ms to reach a box. At all the limits it took about 7 ms, or 0.3 s with every keyboard sending flat out, in 36 MB of memory. With 220 boxes of 127 voices, each in a 1 ms arpeggio, it took about 40 ms. At all the limits with `V` boxes of 16 voices, it took about 15 ms, or 1 to 1.5 s with every keyboard sending flat out, in 40 MB.
+The hub takes 256 connections, of which 32 may be keyboards, and each keyboard may hold 256 notes.
+
+## How late a note can be
+**There's no worst delay. Beyond some load the hub falls behind, and the delay keeps growing for as long as that load lasts.** That can happen at a human pace, and within the limits above, since one core works out every box's notes again at each gesture. So the load grows with the pace of gestures, the notes that are held, and the number of boxes and their voices.
+
+These two jams were measured on loopback. Each keyboard held 24 notes and played 10 a second, and each box was a `V` box of 16 voices.
+
+| Keyboards | Boxes | Delay of a playing keyboard's notes |
+|-|-|-|
+| 8 | 30 | **It keeps up.** They took about 1 ms, and at most 4 ms, through a whole minute. |
+| 31 | 223 | **It doesn't.** A note struck 4 seconds in was 17 seconds late, one at 16 seconds was 44 late, and one at 30 seconds was 83 late. |
+
+Releases are just as late. A hub that's stopped while it's far behind may run out of time to release every box, which then has to silence itself.
+
+A lone note in an otherwise still jam is quick. It took under 0.1 ms with 7 keyboards and 13 boxes. At all the limits it took about 7 ms, or 15 ms with `V` boxes of 16 voices. With 220 boxes of 127 voices, each in a 1 ms arpeggio, it took about 40 ms.
 
 ## What's proved
 Each of these holds for every input to the code that it's about, whenever that code returns. Apart from the 256 notes, the claims take their limits from the code, so the numbers themselves, such as 32 keyboards and shifts of 16 to 112, are only tested.
