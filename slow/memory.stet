@@ -1,5 +1,5 @@
 // A burst from every keyboard while 222 `V` boxes listen, with the least memory that the hub
-// accepts. The hub takes minutes to catch up, so this isn't in test/. After `stet build`, run:
+// accepts. A test's build takes over a minute, so this isn't in test/. After `stet build`, run:
 //
 //     PROGRAM=tmp/main PORT=9000 stet run slow/memory.stet
 import settings
