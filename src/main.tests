@@ -1,43 +1,14 @@
-// These tests run the real main on a simulated network and clock. Their frames are written out
-// here, apart from the server's own encoder.
+// These tests run the real main on a simulated network and clock.
 import codec
 import tasks
 import server/scenarios { checkpoint, close, send_sigterm, wait, write_bytes }
+import ../test/frames {
+  again, arpeggio, b_hello, bad_frame, bass, full, harmony, heartbeat, heartbeats, keyboard_hello,
+  lift, melody, off, on, pedal, press, press_256_keys, role, shutdown, silent, tap, too_many_notes,
+  transpose, v_hello, welcome,
+}
 
 with scenarios
-
-const heartbeat: List<u8> = [0]
-const keyboard: List<u8> = [1, 'K']
-const welcome: List<u8> = [1, 'W']
-const bad_frame: List<u8> = [2, 'X', 1]
-const full: List<u8> = [2, 'X', 2]
-const silent: List<u8> = [2, 'X', 3]
-const shutdown: List<u8> = [2, 'X', 4]
-const too_many_notes: List<u8> = [2, 'X', 5]
-
-fn press(pitch: u8, part: u8 = 0, velocity: u8 = 100) -> List<u8> {
-  [4, 'N', part, pitch, velocity]
-}
-
-fn lift(pitch: u8, part: u8 = 0) -> List<u8> { [3, 'R', part, pitch] }
-
-fn pedal(position: u8, part: u8 = 0) -> List<u8> { [3, 'P', part, position] }
-
-fn transpose(shift: u8, part: u8 = 0) -> List<u8> { [3, 'T', part, shift] }
-
-fn subscribe(
-  voices: u8,
-  parts: u16 = 0xffff,
-  low: u8 = 0,
-  high: u8 = 127,
-  step_ms: u8 = 0,
-) -> List<u8> {
-  [7, 'B', u8(parts >> 8), u8(parts & 0xff), low, high, voices, step_ms]
-}
-
-fn on(voice: u8, pitch: u8, velocity: u8 = 100) -> List<u8> { [4, 'N', voice, pitch, velocity] }
-
-fn off(voice: u8, pitch: u8) -> List<u8> { [3, 'R', voice, pitch] }
 
 fn with_server(scenario: fn()) {
   scenarios.run(main, settings: ["--listen", "127.0.0.1:8090"], scenario)
@@ -80,7 +51,7 @@ test "a bad first frame ends the connection" {
 
 test "a number that's out of range, or a second hello, ends a keyboard's connection" {
   with_server(() => {
-    expect send("ann", keyboard + press(127, 15, 127) + lift(127, 15)) == welcome
+    expect send("ann", keyboard_hello + press(127, 15, 127) + lift(127, 15)) == welcome
     bad = each(
       press(128),
       press(60, 16),
@@ -89,7 +60,7 @@ test "a number that's out of range, or a second hello, ends a keyboard's connect
       lift(60, 16),
       pedal(2),
       pedal(1, 16),
-      keyboard,
+      keyboard_hello,
     )
     expect send("ann", bad) == bad_frame
   })
@@ -97,15 +68,14 @@ test "a number that's out of range, or a second hello, ends a keyboard's connect
 
 test "a keyboard that holds too many notes is told so" {
   with_server(() => {
-    every_key = List.filled_by(256, i => press(u8(i % 128), u8(i / 128))).join([])
-    expect send("ann", keyboard + every_key) == welcome
+    expect send("ann", keyboard_hello + press_256_keys) == welcome
     expect send("ann", press(60, part: 2)) == too_many_notes
   })
 }
 
 test "heartbeats keep a keyboard connected, and five seconds of silence end it" {
   with_server(() => {
-    expect send("ann", keyboard) == welcome
+    expect send("ann", keyboard_hello) == welcome
     for _ in 0..3 {
       wait(4s)
       expect send("ann", heartbeat).is_empty()
@@ -138,8 +108,8 @@ test "a first frame that's begun late may be finished after the first five secon
 
 test "a keyboard that takes over five seconds on one frame loses its notes" {
   with_server(() => {
-    _ = send("box", subscribe(1))
-    _ = send("ann", keyboard + press(60))
+    _ = send("box", b_hello(1))
+    _ = send("ann", keyboard_hello + press(60))
     for byte in press(64)[..3] {
       _ = send("ann", [byte])
       wait(2s)
@@ -151,9 +121,9 @@ test "a keyboard that takes over five seconds on one frame loses its notes" {
 
 test "a keyboard stays connected though each of its packets ends in mid-frame" {
   with_server(() => {
-    _ = send("box", subscribe(1))
+    _ = send("box", b_hello(1))
     frame = lift(64)
-    _ = send("ann", keyboard + press(60) + frame[..2])
+    _ = send("ann", keyboard_hello + press(60) + frame[..2])
     for _ in 0..8 {
       wait(2s)
       expect send("ann", frame[2..] + frame[..2]).is_empty()
@@ -165,19 +135,19 @@ test "a keyboard stays connected though each of its packets ends in mid-frame" {
 
 test "of keyboards that join at once, only 32 get a seat, and one that leaves frees its seat" {
   with_server(() => {
-    replies = tasks.map_index(34, i => send("player-{i}", keyboard))
+    replies = tasks.map_index(34, i => send("player-{i}", keyboard_hello))
     expect replies.count(reply => reply == welcome) == 32
     expect replies.count(reply => reply == full) == 2
 
     close("player-{replies.find(welcome) else panic("nobody was welcomed")}")
     wait(100ms)
-    expect send("late", keyboard) == welcome
+    expect send("late", keyboard_hello) == welcome
   })
 }
 
 test "a shutdown says goodbye, and doesn't wait for an idle keyboard" {
   with_server(() => {
-    expect send("ann", keyboard) == welcome
+    expect send("ann", keyboard_hello) == welcome
     since = checkpoint()
     send_sigterm()
     expect since.exit_codes() == [0]
@@ -188,9 +158,9 @@ test "a shutdown says goodbye, and doesn't wait for an idle keyboard" {
 
 test "each box gets its own parts, in its own range" {
   with_server(() => {
-    expect send("lead", subscribe(2, parts: 0x0001, low: 60, high: 83)) == welcome
-    expect send("bass", subscribe(1, parts: 0x0200, low: 36, high: 47)) == welcome
-    expect send("ann", keyboard + press(50, velocity: 7) + press(55, part: 9)) == welcome
+    expect send("lead", b_hello(2, parts: 0x0001, low: 60, high: 83)) == welcome
+    expect send("bass", b_hello(1, parts: 0x0200, low: 36, high: 47)) == welcome
+    expect send("ann", keyboard_hello + press(50, velocity: 7) + press(55, part: 9)) == welcome
     expect receive("lead") == on(0, 62, velocity: 7)
     expect receive("bass") == on(0, 43)
 
@@ -202,15 +172,15 @@ test "each box gets its own parts, in its own range" {
 
 test "a box that joins late starts with the notes that are held" {
   with_server(() => {
-    _ = send("ann", keyboard + press(60) + press(64) + press(67) + press(72) + lift(72))
-    expect send("box", subscribe(2)) == welcome + on(0, 67) + on(1, 60)
+    _ = send("ann", keyboard_hello + press(60) + press(64) + press(67) + press(72) + lift(72))
+    expect send("box", b_hello(2)) == welcome + on(0, 67) + on(1, 60)
   })
 }
 
 test "the pedal holds a note until it's lifted" {
   with_server(() => {
-    _ = send("box", subscribe(2))
-    _ = send("ann", keyboard + pedal(1) + press(60) + lift(60))
+    _ = send("box", b_hello(2))
+    _ = send("ann", keyboard_hello + pedal(1) + press(60) + lift(60))
     expect receive("box") == on(0, 60)
     _ = send("ann", pedal(0))
     expect receive("box") == off(0, 60)
@@ -219,17 +189,17 @@ test "the pedal holds a note until it's lifted" {
 
 test "a pitch that's struck while it sounds gets a new attack, and no gap" {
   with_server(() => {
-    _ = send("box", subscribe(2))
-    _ = send("ann", keyboard + press(60) + press(67))
-    _ = send("bob", keyboard + press(60, velocity: 30) + lift(60))
-    expect receive("box") == on(0, 60) + on(1, 67) + [4, 'A', 0, 60, 30]
+    _ = send("box", b_hello(2))
+    _ = send("ann", keyboard_hello + press(60) + press(67))
+    _ = send("bob", keyboard_hello + press(60, velocity: 30) + lift(60))
+    expect receive("box") == on(0, 60) + on(1, 67) + again(0, 60, velocity: 30)
   })
 }
 
 test "a box that asks gets an arpeggio, at its own pace, until the chord ends" {
   with_server(() => {
-    _ = send("ann", keyboard + press(60) + press(64) + press(67))
-    expect send("box", subscribe(2, step_ms: 250)) == welcome + on(0, 67) + on(1, 60)
+    _ = send("ann", keyboard_hello + press(60) + press(64) + press(67))
+    expect send("box", b_hello(2, step_ms: 250)) == welcome + on(0, 67) + on(1, 60)
     wait(900ms)
     cycle = off(1, 60) + on(1, 64) + off(1, 64) + on(1, 60)
     expect receive("box") == cycle + cycle
@@ -242,18 +212,18 @@ test "a box that asks gets an arpeggio, at its own pace, until the chord ends" {
 
 test "a burst of very short notes is played in full" {
   with_server(() => {
-    _ = send("box", subscribe(1))
-    _ = send("ann", keyboard + List.filled(500, press(60) + lift(60)).join([]))
+    _ = send("box", b_hello(1))
+    _ = send("ann", keyboard_hello + List.filled(500, tap(60)).join([]))
     expect receive("box") == List.filled(500, on(0, 60) + off(0, 60)).join([])
   })
 }
 
 test "a bad subscription is refused, and so is anything but a heartbeat after a good one" {
   with_server(() => {
-    bad = each(subscribe(0), subscribe(1, low: 61, high: 60), subscribe(1, high: 128))
+    bad = each(b_hello(0), b_hello(1, low: 61, high: 60), b_hello(1, high: 128))
     expect send("bad", bad) == bad_frame
-    expect send("box", subscribe(1) + heartbeat + heartbeat) == welcome
-    _ = send("ann", keyboard + press(60))
+    expect send("box", b_hello(1) + heartbeat + heartbeat) == welcome
+    _ = send("ann", keyboard_hello + press(60))
     expect send("box", []) == on(0, 60)
     expect send("box", press(60)) == off(0, 60) + bad_frame
   })
@@ -263,9 +233,9 @@ type Exit = closes | closes_mid_frame | goes_silent | stalls_mid_frame | sends_g
 
 test "a player's notes are released however they leave, and nobody else's are" {
   with_server(() => {
-    _ = send("box", subscribe(3))
-    _ = send("ann", keyboard + pedal(1) + press(60) + lift(60) + press(64))
-    _ = send("bob", keyboard + press(64) + press(67))
+    _ = send("box", b_hello(3))
+    _ = send("ann", keyboard_hello + pedal(1) + press(60) + lift(60) + press(64))
+    _ = send("bob", keyboard_hello + press(64) + press(67))
     _ = receive("box")
 
     exit = each(Exit.all)
@@ -284,12 +254,12 @@ test "a player's notes are released however they leave, and nobody else's are" {
 
 test "a keyboard that takes a freed seat can't release anybody else's note" {
   with_server(() => {
-    _ = send("box", subscribe(2))
-    _ = send("ann", keyboard)
-    _ = send("bob", keyboard + press(60))
+    _ = send("box", b_hello(2))
+    _ = send("ann", keyboard_hello)
+    _ = send("bob", keyboard_hello + press(60))
     close("ann")
     wait(100ms)
-    _ = send("cy", keyboard + lift(60))
+    _ = send("cy", keyboard_hello + lift(60))
     close("cy")
     wait(100ms)
     expect receive("box") == on(0, 60)
@@ -298,16 +268,16 @@ test "a keyboard that takes a freed seat can't release anybody else's note" {
 
 test "a box that only listens stays connected, and gets a heartbeat each second" {
   with_server(() => {
-    expect send("box", subscribe(1)) == welcome
+    expect send("box", b_hello(1)) == welcome
     wait(10s)
-    expect write_bytes("box", [], 20ms).bytes() == List.filled(10, heartbeat).join([])
+    expect write_bytes("box", [], 20ms).bytes() == heartbeats(10)
   })
 }
 
 test "a shutdown releases a box's notes before it says goodbye" {
   with_server(() => {
-    _ = send("ann", keyboard + press(60) + press(64))
-    expect send("box", subscribe(2)) == welcome + on(0, 64) + on(1, 60)
+    _ = send("ann", keyboard_hello + press(60) + press(64))
+    expect send("box", b_hello(2)) == welcome + on(0, 64) + on(1, 60)
     simulate(only: [], () => send_sigterm())
     expect receive("box") == off(0, 64) + off(1, 60) + shutdown
   })
@@ -328,11 +298,11 @@ fn sounding_after(bytes: [u8], voice_count: Int) -> List<u8> {
 
 test "players who play and leave at once never silence a held pitch, or leave one stuck" {
   with_server(() => {
-    _ = send("box", subscribe(2))
-    _ = send("holder", keyboard + press(84))
+    _ = send("box", b_hello(2))
+    _ = send("holder", keyboard_hello + press(84))
     simulate(only: [], () => tasks.each_index(3, i => {
       own = u8(60 + i)
-      _ = send("player-{i}", keyboard + press(84) + pedal(1) + press(own) + lift(own))
+      _ = send("player-{i}", keyboard_hello + press(84) + pedal(1) + press(own) + lift(own))
       _ = send("player-{i}", pedal(0) + lift(84) + press(own) + press(84))
       close("player-{i}")
     }))
@@ -347,10 +317,10 @@ test "players who play and leave at once never silence a held pitch, or leave on
 test "a box that stops reading holds nobody up, and then catches up with nothing stuck" {
   set_time_limit(120s)
   with_server(() => {
-    _ = send("stalled", subscribe(2))
-    _ = send("attentive", subscribe(2, parts: 2))
-    flood = List.filled(9000, press(60) + lift(60)).join([])
-    _ = send("ann", keyboard + press(40) + flood + lift(40) + press(72, part: 1))
+    _ = send("stalled", b_hello(2))
+    _ = send("attentive", b_hello(2, parts: 2))
+    flood = List.filled(9000, tap(60)).join([])
+    _ = send("ann", keyboard_hello + press(40) + flood + lift(40) + press(72, part: 1))
     expect receive("attentive") == on(0, 72)
 
     heard = receive("stalled")
@@ -362,42 +332,28 @@ test "a box that stops reading holds nobody up, and then catches up with nothing
 test "a box that reads nothing for five seconds is disconnected, and the jam goes on" {
   set_time_limit(120s)
   with_server(() => {
-    _ = send("stalled", subscribe(1))
-    _ = send("ann", keyboard + List.filled(9000, press(60) + lift(60)).join([]))
+    _ = send("stalled", b_hello(1))
+    _ = send("ann", keyboard_hello + List.filled(9000, tap(60)).join([]))
     wait(7s)
     expect write_bytes("stalled", [], 20ms).is_closed()
 
-    _ = send("bob", keyboard + press(64))
-    expect send("fresh", subscribe(1)) == welcome + on(0, 64)
+    _ = send("bob", keyboard_hello + press(64))
+    expect send("fresh", b_hello(1)) == welcome + on(0, 64)
   })
-}
-
-const melody: u8 = 0
-const bass: u8 = 1
-const harmony: u8 = 2
-const arpeggio: u8 = 3
-
-fn role(job: u8, low: u8 = 0, high: u8 = 127, parts: u16 = 1) -> List<u8> {
-  [job, u8(parts >> 8), u8(parts & 0xff), low, high]
-}
-
-fn describe(roles: [List<u8>], step_ms: u8 = 0) -> List<u8> {
-  fields = roles.join([])
-  concat([[u8(2 + fields.size), 'V', step_ms], fields])
 }
 
 test "a band's voices each play their own job, parts and range" {
   with_server(() => {
     hello = codec.from_hex("1656000000013c600200023054010002183b020200007f") else panic("bad hex")
     expect send("box", hello) == welcome
-    _ = send("ann", keyboard + press(36, part: 1))
+    _ = send("ann", keyboard_hello + press(36, part: 1))
     expect receive("box") == on(2, 36)
     _ = send("ann", press(76, part: 1))
     expect receive("box") == on(1, 76)
     _ = send("ann", press(79, part: 1))
     expect receive("box") == off(1, 76) + on(1, 79)
 
-    _ = send("bob", keyboard + press(55))
+    _ = send("bob", keyboard_hello + press(55))
     expect receive("box") == on(0, 67)
     _ = send("bob", lift(55))
     expect receive("box") == off(0, 67)
@@ -415,9 +371,9 @@ test "a band's voices each play their own job, parts and range" {
 test "a band that joins late starts with the notes that a pedal holds" {
   with_server(() => {
     chord: List<u8> = [40, 60, 67, 79]
-    _ = send("ann", keyboard + pedal(1) + chord.flat_map(pitch => press(pitch)))
+    _ = send("ann", keyboard_hello + pedal(1) + chord.flat_map(pitch => press(pitch)))
     _ = send("ann", chord.flat_map(pitch => lift(pitch)))
-    hello = describe([role(melody, 72, 96), role(harmony, 48, 96), role(bass, 24, 47)])
+    hello = v_hello([role(melody, 72, 96), role(harmony, 48, 96), role(bass, 24, 47)])
     expect send("box", hello) == welcome + on(0, 79) + on(1, 67) + on(2, 40)
     _ = send("ann", pedal(0))
     expect receive("box") == off(0, 79) + off(1, 67) + off(2, 40)
@@ -426,7 +382,7 @@ test "a band that joins late starts with the notes that a pedal holds" {
 
 test "a band may have 1 to 16 voices, and its frame may arrive in pieces" {
   with_server(() => {
-    hello = describe(List.filled(each(1..=16), role(harmony)))
+    hello = v_hello(List.filled(each(1..=16), role(harmony)))
     for piece in [hello[..1], hello[1..2]] { expect send("box", piece).is_empty() }
     expect send("box", hello[2..]) == welcome
   })
@@ -435,15 +391,15 @@ test "a band may have 1 to 16 voices, and its frame may arrive in pieces" {
 test "a bad lineup is refused" {
   with_server(() => {
     bad = each(
-      describe([]),
-      describe(List.filled(17, role(harmony))),
-      describe([role(melody), [bass, 0, 1, 0]]),
-      describe([role(4)]),
-      describe([role(melody, 61, 60)]),
-      describe([role(melody, 0, 128)]),
-      describe([role(arpeggio), role(arpeggio)], step_ms: 50),
-      describe([role(arpeggio)]),
-      describe([role(melody)], step_ms: 50),
+      v_hello([]),
+      v_hello(List.filled(17, role(harmony))),
+      v_hello([role(melody), [bass, 0, 1, 0]]),
+      v_hello([role(4)]),
+      v_hello([role(melody, 61, 60)]),
+      v_hello([role(melody, 0, 128)]),
+      v_hello([role(arpeggio), role(arpeggio)], step_ms: 50),
+      v_hello([role(arpeggio)]),
+      v_hello([role(melody)], step_ms: 50),
     )
     reply = write_bytes("box", bad, 1s)
     expect reply.bytes() == bad_frame
@@ -459,9 +415,9 @@ test "a long first frame is refused as soon as it can't be a lineup" {
 
 test "a keyboard that sends a lineup, or just its size, loses its notes at once" {
   with_server(() => {
-    _ = send("box", subscribe(1))
-    _ = send("ann", keyboard + press(60))
-    bad = each(describe([role(melody)]), describe([role(melody), role(bass)]), [12])
+    _ = send("box", b_hello(1))
+    _ = send("ann", keyboard_hello + press(60))
+    bad = each(v_hello([role(melody)]), v_hello([role(melody), role(bass)]), [12])
     expect send("ann", bad) == bad_frame
     expect receive("box") == on(0, 60) + off(0, 60)
   })
@@ -469,8 +425,8 @@ test "a keyboard that sends a lineup, or just its size, loses its notes at once"
 
 test "a band is released before it's refused for sending anything but a heartbeat" {
   with_server(() => {
-    hello = describe([role(melody)])
-    _ = send("ann", keyboard + press(60))
+    hello = v_hello([role(melody)])
+    _ = send("ann", keyboard_hello + press(60))
     expect send("box", hello + heartbeat) == welcome + on(0, 60)
     expect send("box", hello) == off(0, 60) + bad_frame
   })
@@ -478,11 +434,11 @@ test "a band is released before it's refused for sending anything but a heartbea
 
 test "players who play and leave at once never silence a band's held note, or leave one stuck" {
   with_server(() => {
-    _ = send("box", describe([role(melody), role(harmony), role(bass)]))
-    _ = send("holder", keyboard + press(84))
+    _ = send("box", v_hello([role(melody), role(harmony), role(bass)]))
+    _ = send("holder", keyboard_hello + press(84))
     simulate(only: [], () => tasks.each_index(3, i => {
       own = u8(60 + i)
-      _ = send("player-{i}", keyboard + press(84) + pedal(1) + press(own) + lift(own))
+      _ = send("player-{i}", keyboard_hello + press(84) + pedal(1) + press(own) + lift(own))
       _ = send("player-{i}", pedal(0) + lift(84) + press(own) + press(84))
       close("player-{i}")
     }))
@@ -501,16 +457,16 @@ fn play(player: Str, bytes: [u8]) -> List<u8> {
 }
 
 // Runs a scenario in which a box, Ann and Bob have joined.
-fn with_duet(box_hello: [u8], scenario: fn()) {
+fn with_duet(hello: [u8], scenario: fn()) {
   with_server(() => {
-    expect send("box", box_hello) == welcome
-    for player in ["ann", "bob"] { expect send(player, keyboard) == welcome }
+    expect send("box", hello) == welcome
+    for player in ["ann", "bob"] { expect send(player, keyboard_hello) == welcome }
     scenario()
   })
 }
 
 test "a keyboard transposes up, down and back" {
-  with_duet(subscribe(3), () => {
+  with_duet(b_hello(3), () => {
     expect play("ann", codec.from_hex("03540042") else panic("bad hex")).is_empty()
     expect receive("bob").is_empty()
     expect play("ann", press(60)) == on(0, 62)
@@ -522,35 +478,35 @@ test "a keyboard transposes up, down and back" {
 }
 
 test "a shift is for one player and one part, and ends with the connection" {
-  with_duet(subscribe(3), () => {
+  with_duet(b_hello(3), () => {
     expect play("ann", transpose(66) + press(60, part: 1)) == on(0, 60)
     expect play("bob", press(64)) == on(1, 64)
     close("ann")
     wait(100ms)
     expect receive("box") == off(0, 60)
-    expect send("ann-again", keyboard) == welcome
+    expect send("ann-again", keyboard_hello) == welcome
     expect play("ann-again", press(60)) == on(0, 60)
   })
 }
 
 test "each part keeps its own shift" {
-  with_duet(subscribe(3), () => {
+  with_duet(b_hello(3), () => {
     expect play("ann", transpose(66) + transpose(52, part: 15)).is_empty()
     expect play("ann", press(60) + press(60, part: 15)) == on(0, 62) + on(1, 48)
   })
 }
 
 test "two players share a voice when a shift brings them to one pitch" {
-  with_duet(subscribe(3), () => {
+  with_duet(b_hello(3), () => {
     expect play("ann", transpose(66) + press(60)) == on(0, 62)
-    expect play("bob", press(62)) == [4, 'A', 0, 62, 100]
+    expect play("bob", press(62)) == again(0, 62)
     expect play("ann", lift(60)).is_empty()
     expect play("bob", lift(62)) == off(0, 62)
   })
 }
 
 test "the melody goes by the shifted pitch" {
-  with_duet(subscribe(1, low: 60, high: 71), () => {
+  with_duet(b_hello(1, low: 60, high: 71), () => {
     expect play("ann", transpose(71) + press(66)) == on(0, 61)
     expect play("bob", press(70)).is_empty()
     expect play("ann", lift(66)) == off(0, 61) + on(0, 70)
@@ -558,7 +514,7 @@ test "the melody goes by the shifted pitch" {
 }
 
 test "a shift takes a key across a band's split" {
-  with_duet(describe([role(melody, 72, 96), role(harmony, 48, 96), role(bass, 24, 47)]), () => {
+  with_duet(v_hello([role(melody, 72, 96), role(harmony, 48, 96), role(bass, 24, 47)]), () => {
     expect play("ann", transpose(40) + press(60)) == on(2, 36)
     expect play("bob", transpose(76) + press(64)) == on(0, 76)
   })
@@ -566,14 +522,14 @@ test "a shift takes a key across a band's split" {
 
 test "a box that joins late gets the shifted pitch that a pedal holds" {
   with_server(() => {
-    expect send("ann", keyboard + transpose(63) + pedal(1) + press(60) + lift(60)) == welcome
-    expect send("box", subscribe(3)) == welcome + on(0, 59)
+    expect send("ann", keyboard_hello + transpose(63) + pedal(1) + press(60) + lift(60)) == welcome
+    expect send("box", b_hello(3)) == welcome + on(0, 59)
     expect play("ann", pedal(0)) == off(0, 59)
   })
 }
 
 test "a strike that lands off either end of the scale plays nothing, and isn't an error" {
-  with_duet(subscribe(3), () => {
+  with_duet(b_hello(3), () => {
     expect play("ann", transpose(112) + press(79)) == on(0, 127)
     expect play("ann", press(80) + lift(80)).is_empty()
     expect play("ann", lift(79)) == off(0, 127)
@@ -584,7 +540,7 @@ test "a strike that lands off either end of the scale plays nothing, and isn't a
 
 test "a bad `T` ends a keyboard's connection" {
   with_server(() => {
-    expect send("ann", keyboard) == welcome
+    expect send("ann", keyboard_hello) == welcome
     bad = each(
       transpose(15),
       transpose(113),
@@ -600,7 +556,7 @@ test "a bad `T` ends a keyboard's connection" {
 
 test "only a keyboard may send `T`" {
   with_server(() => {
-    hello: List<u8> = each([], subscribe(3), describe([role(melody)]))
+    hello: List<u8> = each([], b_hello(3), v_hello([role(melody)]))
     if not hello.is_empty() { expect send("other", hello) == welcome }
     reply = write_bytes("other", transpose(64), 1s)
     expect reply.bytes() == bad_frame
@@ -609,7 +565,7 @@ test "only a keyboard may send `T`" {
 }
 
 test "a note that's held through a `T` keeps its pitch, and its key releases it" {
-  with_duet(subscribe(3), () => {
+  with_duet(b_hello(3), () => {
     expect play("ann", press(100)) == on(0, 100)
     expect play("ann", transpose(each(16, 66, 112))).is_empty()
     expect play("ann", lift(100)) == off(0, 100)
@@ -618,10 +574,10 @@ test "a note that's held through a `T` keeps its pitch, and its key releases it"
 
 test "players who transpose at once each get their own shift, and leave nothing stuck" {
   with_server(() => {
-    _ = send("box", subscribe(8))
-    _ = send("holder", keyboard + press(60))
+    _ = send("box", b_hello(8))
+    _ = send("holder", keyboard_hello + press(60))
     simulate(only: [], () => tasks.each_index(3, i => {
-      _ = send("player-{i}", keyboard + transpose(62) + press(62) + transpose(u8(65 + i)))
+      _ = send("player-{i}", keyboard_hello + transpose(62) + press(62) + transpose(u8(65 + i)))
       _ = send("player-{i}", press(70) + transpose(16) + lift(62))
     }))
 
@@ -634,16 +590,14 @@ test "players who transpose at once each get their own shift, and leave nothing 
   })
 }
 
-fn tap(pitch: u8, part: u8 = 0) -> List<u8> { press(pitch, part) + lift(pitch, part) }
-
 test "a long pedal loses its oldest notes, and its player plays on" {
-  with_duet(subscribe(100, parts: 1), () => {
+  with_duet(b_hello(100, parts: 1), () => {
     parts: List<u8> = [0, 1, 2, 3]
     run = List.filled_by(64, i => parts.flat_map(part => tap(u8(36 + i), part))).join([])
     chord = List.filled_by(64, i => on(u8(i), u8(36 + i))).join([])
     expect play("ann", parts.flat_map(part => pedal(1, part)) + run) == chord
 
-    expect play("ann", tap(99)) == [4, 'A', 63, 99, 100]
+    expect play("ann", tap(99)) == again(63, 99)
     expect play("ann", transpose(112, part: 6) + press(80, part: 6)).is_empty()
     expect play("ann", press(100)) == off(0, 36) + on(0, 100)
     expect play("ann", parts[1..].flat_map(part => press(100, part))).is_empty()
@@ -656,10 +610,9 @@ test "a long pedal loses its oldest notes, and its player plays on" {
 }
 
 test "a keyboard is only dropped when its 256 keys are down, and nobody else's note makes room" {
-  with_duet(subscribe(3, parts: 0b100), () => {
+  with_duet(b_hello(3, parts: 0b100), () => {
     expect play("bob", pedal(1, part: 2) + tap(40, part: 2)) == on(0, 40)
-    every_key = List.filled_by(256, i => press(u8(i % 128), u8(i / 128))).join([])
-    expect play("ann", pedal(1) + pedal(1, part: 1) + every_key + lift(5, part: 1)).is_empty()
+    expect play("ann", pedal(1) + pedal(1, part: 1) + press_256_keys + lift(5, part: 1)).is_empty()
     expect play("ann", press(60, part: 2)) == on(1, 60)
     expect send("ann", press(64, part: 2)) == too_many_notes
     expect receive("box") == off(1, 60)

@@ -2,6 +2,10 @@
 // a frame arrives. The scenes in main.tests only tell that to a tenth of a second.
 import fake_net { FakeNet, FakeSockets, Network, new_fake_network, no_faults }
 import server/fakes { FakeSignal }
+import ../test/frames {
+  arpeggio, b_hello, bad_frame, heartbeats, keyboard_hello, lift, off, on, press, role, shutdown,
+  silent, v_hello, welcome,
+}
 
 const hub_port = 9000
 const shutdown_time = 3500ms
@@ -11,18 +15,6 @@ with Network = new_fake_network(no_faults)
 with Net, LocalPort = FakeNet {},
   Sockets = FakeSockets {},
   Signal = FakeSignal { at_ms: shutdown_time.ms() }
-
-const keyboard: List<u8> = [1, 'K']
-
-// A one-voice box for all parts and pitches.
-fn subscribe(step_ms: u8 = 0) -> List<u8> { [7, 'B', 255, 255, 0, 127, 1, step_ms] }
-
-// A keyboard's frames for part 0 are the same as the hub's for voice 0.
-fn on(pitch: u8) -> List<u8> { [4, 'N', 0, pitch, 100] }
-
-fn off(pitch: u8) -> List<u8> { [3, 'R', 0, pitch] }
-
-fn heartbeats(count: Size) -> List<u8> { List.filled(count, u8(0)) }
 
 fn serve() {
   with SharedHub = hub.new() {
@@ -62,50 +54,52 @@ fn time_to_receive(socket: net.Conn, expected: [u8]) -> Duration {
 
 fn join(hello: [u8]) -> net.Conn {
   socket = connect(hello)
-  expect time_to_receive(socket, [1, 'W']) == 0s
+  expect time_to_receive(socket, welcome) == 0s
   socket
 }
 
 test "a box's flood of heartbeats delays nobody's notes, not even its own" {
   with_hub(() => {
-    boxes = [join(subscribe() + heartbeats(60_000)), join(subscribe())]
-    ann = join(keyboard)
-    for frame in [on(60), off(60), on(64), off(64)] {
-      _ = tasks.sleep(70ms)
-      ann.add(frame)
-      for box in boxes { expect time_to_receive(box, frame) == 0s }
+    boxes = [join(b_hello(1) + heartbeats(60_000)), join(b_hello(1))]
+    ann = join(keyboard_hello)
+    for key in [u8(60), 64] {
+      for (gesture, command) in [(press(key), on(0, key)), (lift(key), off(0, key))] {
+        _ = tasks.sleep(70ms)
+        ann.add(gesture)
+        for box in boxes { expect time_to_receive(box, command) == 0s }
+      }
     }
   })
 }
 
 test "a box's heartbeats don't slow its arpeggio" {
   with_hub(() => {
-    _ann = join(keyboard + on(60) + on(64))
-    box = connect(subscribe(step_ms: 30) + heartbeats(each(0, 1, 60_000)))
-    expect time_to_receive(box, concat([[1, 'W'], on(64)])) == 0s
+    _ann = join(keyboard_hello + press(60) + press(64))
+    box = connect(b_hello(1, step_ms: 30) + heartbeats(each(0, 1, 60_000)))
+    expect time_to_receive(box, welcome + on(0, 64)) == 0s
     for _ in 0..4 {
-      expect time_to_receive(box, off(64) + on(60)) == 30ms
-      expect time_to_receive(box, off(60) + on(64)) == 30ms
+      expect time_to_receive(box, off(0, 64) + on(0, 60)) == 30ms
+      expect time_to_receive(box, off(0, 60) + on(0, 64)) == 30ms
     }
   })
 }
 
 test "the hub reads only 4 KB from a box in each tenth of a second" {
   with_hub(() => {
-    box = join(subscribe())
-    box.add(heartbeats(5 * 4096) + on(60))
-    expect time_to_receive(box, [2, 'X', 1]) == 500ms
+    box = join(b_hello(1))
+    box.add(heartbeats(5 * 4096) + press(60))
+    expect time_to_receive(box, bad_frame) == 500ms
   })
 }
 
 test "a shutdown releases the notes of a box that has just sent heartbeats" {
   with_hub(() => {
-    box = join(subscribe())
-    _ann = join(keyboard + on(60))
-    expect time_to_receive(box, on(60) + heartbeats(2)) == 2s
+    box = join(b_hello(1))
+    _ann = join(keyboard_hello + press(60))
+    expect time_to_receive(box, on(0, 60) + heartbeats(2)) == 2s
     _ = tasks.sleep(490ms)
     box.add(heartbeats(each(1, 60_000)))
-    expect time_to_receive(box, off(60) + [2, 'X', 4]) <= 100ms
+    expect time_to_receive(box, off(0, 60) + shutdown) <= 100ms
   })
 }
 
@@ -114,50 +108,50 @@ test "a box is released and let go at once if its task is canceled just after a 
     () => tasks.within(1050ms, serve),
     () => {
       _ = tasks.sleep(1s)
-      box = join(subscribe() + heartbeats(1))
-      _ann = join(keyboard + on(60))
-      expect time_to_receive(box, on(60)) == 0s
+      box = join(b_hello(1) + heartbeats(1))
+      _ann = join(keyboard_hello + press(60))
+      expect time_to_receive(box, on(0, 60)) == 0s
 
       // The listener reports a task's deadline as silence.
-      expect time_to_receive(box, off(60) + [2, 'X', 3]) == 50ms
+      expect time_to_receive(box, off(0, 60) + silent) == 50ms
     },
   )
 }
 
 test "a box that closes its sending side has its notes released, and is disconnected" {
   with_hub(() => {
-    box = join(subscribe())
-    _ann = join(keyboard + on(60))
-    expect time_to_receive(box, on(60)) == 0s
+    box = join(b_hello(1))
+    _ann = join(keyboard_hello + press(60))
+    expect time_to_receive(box, on(0, 60)) == 0s
     _ = Net.shutdown(box)
-    expect time_to_receive(box, off(60)) == 0s
+    expect time_to_receive(box, off(0, 60)) == 0s
     expect box.next() is none
   })
 }
 
 test "a player's notes are released at once if their connection is reset" {
   with_hub(() => {
-    box = join(subscribe())
-    ann = join(keyboard + on(60))
-    expect time_to_receive(box, on(60)) == 0s
+    box = join(b_hello(1))
+    ann = join(keyboard_hello + press(60))
+    expect time_to_receive(box, on(0, 60)) == 0s
     Network.snap_one(ann.id())
-    expect time_to_receive(box, off(60)) == 0s
+    expect time_to_receive(box, off(0, 60)) == 0s
   })
 }
 
 test "a band's arpeggio voice steps on time, and stops when one pitch is left" {
   with_hub(() => {
-    box = join([7, 'V', 50, 3, 0, 1, 48, 71])
-    ann = join(keyboard + on(60))
-    expect time_to_receive(box, on(60)) == 0s
-    ann.add(on(64) + on(67))
-    expect time_to_receive(box, off(60) + on(64)) == 0s
+    box = join(v_hello([role(arpeggio, 48, 71)], step_ms: 50))
+    ann = join(keyboard_hello + press(60))
+    expect time_to_receive(box, on(0, 60)) == 0s
+    ann.add(press(64) + press(67))
+    expect time_to_receive(box, off(0, 60) + on(0, 64)) == 0s
     for (ended, begun) in [(u8(64), u8(67)), (67, 60), (60, 64)] {
-      expect time_to_receive(box, off(ended) + on(begun)) == 50ms
+      expect time_to_receive(box, off(0, ended) + on(0, begun)) == 50ms
     }
 
-    ann.add(off(67) + off(64))
-    expect time_to_receive(box, off(64) + on(60)) == 0s
+    ann.add(lift(67) + lift(64))
+    expect time_to_receive(box, off(0, 64) + on(0, 60)) == 0s
     expect time_to_receive(box, heartbeats(1)) == 1s
   })
 }
