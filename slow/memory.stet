@@ -9,6 +9,6 @@ import ../test/memory
 fn main() {
   port = settings.port("PORT") else panic("PORT isn't set")
   hub = hub_process.start_with_least_memory(port)
-  memory.check_burst(port, keyboard_count: 32, band_count: 222, patience: 20m)
+  memory.check_burst(port, keyboard_count: 32, v_box_count: 222, patience: 20m)
   hub_process.stop(hub)
 }

@@ -16,9 +16,10 @@ from concurrent.futures import ThreadPoolExecutor
 SO_ATTACH_FILTER, SO_DETACH_FILTER = 26, 27
 DROP_EVERYTHING = ctypes.create_string_buffer(struct.pack("HBBI", 0x06, 0, 0, 0))  # BPF's `ret #0`
 
+# Python can't import frames.stet, so the few frames that this needs are written out again.
 KEYBOARD = b"\x01K"
-BOX = b"\x07B\xff\xff\x00\x7f\x03\x00"
-BAND = b"\x07V\x00\x00\xff\xff\x00\x7f"
+B_BOX = b"\x07B\xff\xff\x00\x7f\x03\x00"
+V_BOX = b"\x07V\x00\x00\xff\xff\x00\x7f"
 
 
 def arpeggio_box(step_ms):
@@ -72,11 +73,11 @@ def cut_off(client):
 
 def check_dead_boxes():
     with hub() as port:
-        boxes = [join(port, BOX) for _ in range(256)]
+        boxes = [join(port, B_BOX) for _ in range(256)]
         for box in boxes:
             cut_off(box)
         time.sleep(30)
-        _newcomers = [join(port, hello) for hello in [KEYBOARD] + [BOX] * 255]
+        _newcomers = [join(port, hello) for hello in [KEYBOARD] + [B_BOX] * 255]
 
 
 def check_every_death():
@@ -86,13 +87,13 @@ def check_every_death():
 
         # These die before they've acknowledged anything, even the welcome.
         early = []
-        for opening in [b"", BOX[:3], b"\x01?", BOX, BAND, KEYBOARD]:
+        for opening in [b"", B_BOX[:3], b"\x01?", B_BOX, V_BOX, KEYBOARD]:
             early.append(connect(port))
             cut_off(early[-1])
             early[-1].sendall(opening)
 
         # None of these reads. At their death, the quickest arpeggio has filled its box's buffer.
-        hellos = [BOX, BAND, KEYBOARD] + [arpeggio_box(step_ms) for step_ms in [1, 10, 255]]
+        hellos = [B_BOX, V_BOX, KEYBOARD] + [arpeggio_box(step_ms) for step_ms in [1, 10, 255]]
         last_words = [b"", b"\0", b"\x01?", None]
         late = [(join(port, hello), words) for hello in hellos for words in last_words]
         time.sleep(1)
@@ -107,14 +108,14 @@ def check_every_death():
         while time.monotonic() < deadline:
             ann.sendall(b"\0")
             time.sleep(0.1)
-        _newcomers = [join(port, BOX) for _ in range(255)]
+        _newcomers = [join(port, B_BOX) for _ in range(255)]
 
 
 def check_dropouts():
     """Wherever a dropout falls between two heartbeats, the box stays, though it never sends."""
     with hub() as port:
-        steady = join(port, BOX)
-        boxes = [join(port, hello) for hello in [BOX, BAND] * 5]
+        steady = join(port, B_BOX)
+        boxes = [join(port, hello) for hello in [B_BOX, V_BOX] * 5]
         with ThreadPoolExecutor(len(boxes)) as pool:
             list(pool.map(drop_out, boxes, [0.13 * i for i in range(len(boxes))]))
         time.sleep(30)

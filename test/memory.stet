@@ -4,26 +4,22 @@ import net
 import settings
 import tasks
 import ./client { Client, join }
+import ./frames {
+  all_parts, b_hello, bass, harmony, heartbeat, keyboard_hello, lift, melody, on, pedal, press,
+  press_256_keys, role, v_hello,
+}
 import ./hub_process
 
-const keyboard_hello: List<u8> = [1, 'K']
-const box_hello: List<u8> = [7, 'B', 255, 255, 0, 127, 3, 0]
-
-// A box with 16 voices for all parts and pitches, which take the first three jobs in turn.
-fn band_hello() -> List<u8> {
-  var hello: List<u8> = [82, 'V', 0]
-  for voice in u8(0)..16 { hello.extend([voice % 3, 255, 255, 0, 127]) }
-  hello
-}
+// A `V` box with 16 voices for all parts and pitches, which take the first three jobs in turn.
+const largest_v_hello: List<u8> =
+  v_hello(List.filled_by(16, voice => role([melody, bass, harmony][voice % 3], parts: all_parts)))
 
 // Each keyboard strikes keys 0 to 127 on parts 0 and 1, and two seconds later they all close.
-pub fn check_burst(port: net.Port, keyboard_count: Size, band_count: Size, patience: Duration) {
-  var boxes = List.filled_by(band_count, _ => join(port, band_hello()))
-  boxes.push(join(port, box_hello))
+pub fn check_burst(port: net.Port, keyboard_count: Size, v_box_count: Size, patience: Duration) {
+  var boxes = List.filled_by(v_box_count, _ => join(port, largest_v_hello))
+  boxes.push(join(port, b_hello(3)))
   keyboards = List.filled_by(keyboard_count, _ => join(port, keyboard_hello))
-  for keyboard in keyboards {
-    for n in 0..256 { keyboard.socket.add([4, 'N', u8(n / 128), u8(n % 128), 100]) }
-  }
+  for keyboard in keyboards { keyboard.socket.add(press_256_keys) }
 
   _ = tasks.sleep(2s)
   for keyboard in keyboards {
@@ -38,16 +34,16 @@ pub fn check_burst(port: net.Port, keyboard_count: Size, band_count: Size, patie
 // The jam that takes the most memory: every pedal is down, every keyboard has 256 notes, and every
 // other place has a box, which is following them. Then the players go, each in one of four ways.
 fn check_largest_jam(port: net.Port) {
-  var boxes: List<Client> = [join(port, box_hello)]
+  var boxes: List<Client> = [join(port, b_hello(3))]
   keyboards = List.filled_by(32, _ => join(port, keyboard_hello))
   for i, keyboard in keyboards {
-    for part in u8(0)..16 { keyboard.socket.add([3, 'P', part, 1]) }
+    for part in u8(0)..16 { keyboard.socket.add(pedal(1, part)) }
     for n in 0..256 {
       (part, key) = (u8((2 * i + n / 128) % 16), u8(n % 128))
-      keyboard.socket.add([4, 'N', part, key, 100])
+      keyboard.socket.add(press(key, part))
 
       // A `V` box has to keep both notes where a newer one is held only by a pedal.
-      if i >= 24 { keyboard.socket.add([3, 'R', part, key]) }
+      if i >= 24 { keyboard.socket.add(lift(key, part)) }
     }
   }
 
@@ -55,10 +51,10 @@ fn check_largest_jam(port: net.Port) {
   while boxes.size < 223 {
     for keyboard in keyboards {
       if not is_undisturbed(keyboard) { panic("a keyboard was dropped") }
-      keyboard.socket.add([0])
+      keyboard.socket.add(heartbeat)
     }
 
-    for _ in 0..37 { boxes.push(join(port, band_hello())) }
+    for _ in 0..37 { boxes.push(join(port, largest_v_hello)) }
   }
 
   for i, keyboard in keyboards {
@@ -84,13 +80,13 @@ fn is_undisturbed(keyboard: Client) -> Bool {
 // Obeys a box's commands until its notes have all ended, and a heartbeat shows that no more follow.
 fn await_silence(edit box: Client, patience: Duration) {
   deadline = Clock.monotonic() + patience
-  var sounding = Set.of([box.next_frame()[1]])
+  var sounding = Set.of([box.next_frame()[2]])
   while Clock.monotonic() < deadline {
-    match box.next_body() {
-      ['N', voice, _, _] => { sounding.add(voice) }
-      ['R', voice, _] => { sounding.swap_remove(voice) }
-      ['A', _, _, _] => {}
-      [] => if sounding.is_empty() { return }
+    match box.next_frame_or_heartbeat() {
+      [4, 'N', voice, _, _] => { sounding.add(voice) }
+      [3, 'R', voice, _] => { sounding.swap_remove(voice) }
+      [4, 'A', _, _, _] => {}
+      [0] => if sounding.is_empty() { return }
       else => panic("a box was dropped")
     }
   }
@@ -100,17 +96,17 @@ fn await_silence(edit box: Client, patience: Duration) {
 
 // A new box gets no note until one is played, and every seat is free.
 fn check_empty(port: net.Port) {
-  var box = join(port, box_hello)
+  var box = join(port, b_hello(3))
   keyboards = List.filled_by(32, _ => join(port, keyboard_hello))
-  keyboards[0].socket.add([4, 'N', 0, 60, 1])
-  box.await_frame(['N', 0, 60, 1])
+  keyboards[0].socket.add(press(60, velocity: 1))
+  box.await_frame(on(0, 60, velocity: 1))
 }
 
 fn main() {
   port = settings.port("PORT") else panic("PORT isn't set")
   for (megabytes, keyboard_count) in [(32, 32), (16, 16)] {
     hub = hub_process.start_with_memory(port, megabytes)
-    check_burst(port, keyboard_count, band_count: 0, patience: 20s)
+    check_burst(port, keyboard_count, v_box_count: 0, patience: 20s)
     hub_process.stop(hub)
   }
 

@@ -6,6 +6,10 @@ import settings
 import tasks
 import unix
 import ./client { Client, join }
+import ./frames {
+  all_parts, b_hello, heartbeat, keyboard_hello, lift, melody, off, on, press, role, shutdown,
+  v_hello,
+}
 import ./hub_process
 
 // In a session of its own, the hub ignores no signal just because this script does.
@@ -13,18 +17,18 @@ const detached = exec.Start { output: :pipe, error: :inherit, group: :new_sessio
 
 const in_terminal = exec.Start { output: :terminal, error: :terminal }
 
-const box_hello: List<u8> = [7, 'B', 255, 255, 0, 127, 3, 0]
-const band_hello: List<u8> = [7, 'V', 0, 0, 255, 255, 0, 127]
-
 fn signal(hub: exec.Child, kind: unix.SignalKind) {
   if Exec.signal(hub, kind, false) is not :done { panic("a signal wasn't sent") }
 }
 
 // Returns a box of each kind, and a keyboard whose 60 they're sounding.
 fn begin_note(port: net.Port) -> (List<Client>, Client) {
-  var boxes: List<Client> = [join(port, box_hello), join(port, band_hello)]
-  ann = join(port, [1, 'K', 4, 'N', 0, 60, 100])
-  for edit box in boxes { box.await_frame(['N', 0, 60, 100]) }
+  var boxes: List<Client> = [
+    join(port, b_hello(3)),
+    join(port, v_hello([role(melody, parts: all_parts)])),
+  ]
+  ann = join(port, keyboard_hello + press(60))
+  for edit box in boxes { box.await_frame(on(0, 60)) }
   (boxes, ann)
 }
 
@@ -45,11 +49,11 @@ fn check_stop(port: net.Port, requests: [Request]) {
   }
 
   for edit box in boxes {
-    box.await_frame(['R', 0, 60])
-    box.await_frame(['X', 4])
+    box.await_frame(off(0, 60))
+    box.await_frame(shutdown)
   }
 
-  ann.await_frame(['X', 4])
+  ann.await_frame(shutdown)
   if tasks.limit_waits(10s, () => exec.wait_for_end(hub)) is not :exited(0) {
     panic("the hub didn't stop cleanly after {requests}")
   }
@@ -60,13 +64,13 @@ fn check_nohup(port: net.Port) {
   var (boxes, ann) = begin_note(port)
   signal(hub, :hup)
   for edit box in boxes {
-    if not box.next_body().is_empty() { panic("a box got more than a heartbeat") }
+    if box.next_frame_or_heartbeat() != heartbeat { panic("a box got more than a heartbeat") }
   }
 
-  ann.socket.add([3, 'R', 0, 60, 4, 'N', 0, 64, 100])
+  ann.socket.add(lift(60) + press(64))
   for edit box in boxes {
-    box.await_frame(['R', 0, 60])
-    box.await_frame(['N', 0, 64, 100])
+    box.await_frame(off(0, 60))
+    box.await_frame(on(0, 64))
   }
 
   hub_process.stop(hub)
