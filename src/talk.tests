@@ -1,8 +1,8 @@
 // These tests serve connections on a fake network with no delays, where they can tell exactly when
-// a frame arrives. The scenes in main.tests only tell that to a tenth of a second.
+// a frame arrives. Those in scenes/ only tell that to a tenth of a second.
 import fake_net { FakeNet, FakeSockets, Network, new_fake_network, no_faults }
 import server/fakes { FakeSignal }
-import ../test/frames {
+import /test/frames {
   arpeggio, b_hello, bad_frame, heartbeats, keyboard_hello, lift, off, on, press, role, shutdown,
   silent, v_hello, welcome,
 }
