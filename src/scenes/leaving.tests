@@ -46,9 +46,10 @@ test "a keyboard that takes a freed seat can't release anybody else's note" {
   })
 }
 
-test "players who play and leave at once never silence a held pitch, or leave one stuck" {
+// Three players strike and release the 84 that another is holding, and leave with keys down.
+fn check_players_leaving_at_once(hello: [u8], voice_count: Int) {
   with_server(() => {
-    _ = send("box", b_hello(2))
+    _ = send("box", hello)
     _ = send("holder", keyboard_hello + press(84))
     simulate(only: [], () => tasks.each_index(3, i => {
       own = u8(60 + i)
@@ -59,27 +60,17 @@ test "players who play and leave at once never silence a held pitch, or leave on
 
     wait(500ms)
     heard = receive("box")
-    expect sounding_after(heard, 2) == [84]
+    expect sounding_after(heard, voice_count) == [84]
     expect not frames_of(heard).has(off(0, 84))
   })
 }
 
-test "players who play and leave at once never silence a band's held note, or leave one stuck" {
-  with_server(() => {
-    _ = send("box", v_hello([role(melody), role(harmony), role(bass)]))
-    _ = send("holder", keyboard_hello + press(84))
-    simulate(only: [], () => tasks.each_index(3, i => {
-      own = u8(60 + i)
-      _ = send("player-{i}", keyboard_hello + press(84) + pedal(1) + press(own) + lift(own))
-      _ = send("player-{i}", pedal(0) + lift(84) + press(own) + press(84))
-      close("player-{i}")
-    }))
+test "players who play and leave at once never silence a held pitch, or leave one stuck" {
+  check_players_leaving_at_once(b_hello(2), 2)
+}
 
-    wait(500ms)
-    heard = receive("box")
-    expect sounding_after(heard, 3) == [84]
-    expect not frames_of(heard).has(off(0, 84))
-  })
+test "players who play and leave at once never silence a band's held note, or leave one stuck" {
+  check_players_leaving_at_once(v_hello([role(melody), role(harmony), role(bass)]), 3)
 }
 
 test "a shutdown says goodbye, and doesn't wait for an idle keyboard" {
