@@ -4,7 +4,7 @@ import fake_net { FakeNet, FakeSockets, Network, new_fake_network, no_faults }
 import server/fakes { FakeSignal }
 import /test/frames {
   arpeggio, b_hello, bad_frame, heartbeats, keyboard_hello, lift, off, on, press, role, shutdown,
-  silent, v_hello, welcome,
+  silent, tap, v_hello, welcome,
 }
 
 const hub_port = 9000
@@ -126,6 +126,17 @@ test "a box that closes its sending side has its notes released, and is disconne
     _ = Net.shutdown(box)
     expect time_to_receive(box, off(0, 60)) == 0s
     expect box.next() is none
+  })
+}
+
+test "a keyboard that sends a tune and closes is played in full, and gets no goodbye" {
+  with_hub(() => {
+    box = join(b_hello(3, parts: 1))
+    ann = connect(keyboard_hello + tap(60) + press(64))
+    _ = Net.shutdown(ann)
+    expect time_to_receive(box, on(0, 60) + off(0, 60) + on(0, 64) + off(0, 64)) == 0s
+    expect time_to_receive(ann, welcome) == 0s
+    expect ann.next() is none
   })
 }
 

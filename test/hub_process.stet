@@ -2,9 +2,11 @@
 import exec
 import net
 
-pub fn command(port: net.Port) -> exec.Command {
+pub fn command(port: net.Port) -> exec.Command { command_with(["--listen", "127.0.0.1:{port}"]) }
+
+pub fn command_with(arguments: [Text]) -> exec.Command {
   program = Env.get("PROGRAM") else panic("PROGRAM isn't set")
-  exec.any_program(program, ["--listen", "127.0.0.1:{port}"])
+  exec.any_program(program, arguments)
 }
 
 // Returns once the hub is listening.
@@ -37,7 +39,7 @@ pub fn start_with_memory(port: net.Port, megabytes: Int) -> exec.Child {
 // No Stet program runs in less than 16 MB.
 pub fn start_with_least_memory(port: net.Port) -> exec.Child { start_with_memory(port, 16) }
 
-fn memory_limit(megabytes: Int) -> exec.Variable {
+pub fn memory_limit(megabytes: Int) -> exec.Variable {
   exec.Variable { name: "STET_MEMORY", value: "{megabytes}M" }
 }
 

@@ -2,8 +2,8 @@
 import server/scenarios
 import /src/main { play, receive, send, with_duet, with_server }
 import /test/frames {
-  again, b_hello, keyboard_hello, lift, off, on, pedal, press, press_256_keys, tap, too_many_notes,
-  transpose, welcome,
+  again, b_hello, bass, keyboard_hello, lift, melody, off, on, pedal, press, press_256_keys, role,
+  tap, too_many_notes, transpose, v_hello, welcome,
 }
 
 with scenarios
@@ -42,5 +42,39 @@ test "a long pedal loses its oldest notes, and its player plays on" {
     rest = List.filled_by(62, i => off(u8(2 + i), u8(38 + i))).join([])
     expect play("ann", parts.flat_map(part => pedal(0, part))) == rest
     expect play("ann", lift(100)) == off(0, 100)
+  })
+}
+
+// Puts the pedals down on parts 1 and 2, and taps that many keys: 0 to 127 on part 1, and then from
+// 0 upward on part 2.
+fn pile_up(count: Size) -> List<u8> {
+  taps = List.filled_by(count, n => tap(u8(n % 128), u8(1 + n / 128)))
+  pedal(1, part: 1) + pedal(1, part: 2) + taps.join([])
+}
+
+test "making room moves a `V` box's bass, in the same change as the strike" {
+  with_duet(v_hello([role(melody, 72, 96), role(bass, 24, 47)]), () => {
+    expect play("ann", pedal(1) + tap(36)) == on(1, 36)
+    expect play("ann", tap(43) + pile_up(254)).is_empty()
+    expect play("ann", press(79)) == off(1, 36) + on(0, 79) + on(1, 43)
+  })
+}
+
+test "making room doesn't silence a pitch that another player holds" {
+  with_duet(b_hello(3, parts: 1), () => {
+    expect play("ann", pedal(1) + tap(60)) == on(0, 60)
+    expect play("bob", press(60, velocity: 50)) == again(0, 60, velocity: 50)
+    expect play("ann", pile_up(256)).is_empty()
+    expect play("bob", lift(60)) == off(0, 60)
+  })
+}
+
+test "a second strike makes a note young again" {
+  with_duet(b_hello(3, parts: 1), () => {
+    expect play("ann", pedal(1) + tap(60) + tap(64) + tap(60))
+      == on(0, 60) + on(1, 64) + again(0, 60)
+    expect play("ann", pile_up(254)).is_empty()
+    expect play("ann", press(10, part: 3)) == off(1, 64)
+    expect play("ann", press(11, part: 3)) == off(0, 60)
   })
 }

@@ -1,10 +1,10 @@
 // What each kind of box gets as keys are struck and released, and as pedals move.
 import codec
-import server/scenarios { close, send_sigterm, wait }
-import /src/main { receive, send, with_server }
+import server/scenarios { close, send_sigterm, wait, write_bytes }
+import /src/main { play, receive, send, with_duet, with_server }
 import /test/frames {
-  again, b_hello, bass, harmony, keyboard_hello, lift, melody, off, on, pedal, press, role,
-  shutdown, tap, v_hello, welcome,
+  again, b_hello, bass, harmony, heartbeats, keyboard_hello, lift, melody, off, on, pedal, press,
+  role, shutdown, tap, v_hello, welcome,
 }
 
 with scenarios
@@ -106,5 +106,26 @@ test "a band that joins late starts with the notes that a pedal holds" {
     expect send("box", hello) == welcome + on(0, 79) + on(1, 67) + on(2, 40)
     _ = send("ann", pedal(0))
     expect receive("box") == off(0, 79) + off(1, 67) + off(2, 40)
+  })
+}
+
+test "a narrow range leaves out what no octave fits, and a note comes back as loud as it was" {
+  with_duet(b_hello(1, parts: 1, low: 60, high: 67), () => {
+    expect play("ann", press(48, velocity: 20)) == on(0, 60, velocity: 20)
+    expect play("ann", press(81)).is_empty()
+    expect play("bob", press(76, velocity: 90)) == off(0, 60) + on(0, 64, velocity: 90)
+    expect play("bob", lift(76)) == off(0, 64) + on(0, 60, velocity: 20)
+  })
+}
+
+test "a box with no parts gets only heartbeats, and then a goodbye" {
+  with_server(() => {
+    expect send("b", b_hello(3, parts: 0)) == welcome
+    expect send("v", v_hello([role(melody, parts: 0)])) == welcome
+    expect send("ann", keyboard_hello + press(60)) == welcome
+    wait(2s)
+    for box in ["b", "v"] { expect write_bytes(box, [], 20ms).bytes() == heartbeats(2) }
+    send_sigterm()
+    for box in ["b", "v"] { expect receive(box) == shutdown }
   })
 }

@@ -49,6 +49,16 @@ test "a note that's held through a `T` keeps its pitch, and its key releases it"
   })
 }
 
+test "a key that's struck under three shifts leaves the pedal only the note that it released" {
+  with_duet(b_hello(3, parts: 1), () => {
+    expect play("ann", pedal(1) + press(60)) == on(0, 60)
+    expect play("ann", transpose(66) + press(60)) == off(0, 60) + on(0, 62)
+    expect play("ann", lift(60) + transpose(76) + press(60)) == on(1, 72)
+    expect play("ann", pedal(0)) == off(0, 62)
+    expect play("ann", lift(60)) == off(1, 72)
+  })
+}
+
 test "a strike that lands off either end of the scale plays nothing, and isn't an error" {
   with_duet(b_hello(3), () => {
     expect play("ann", transpose(112) + press(79)) == on(0, 127)
