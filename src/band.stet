@@ -1,10 +1,10 @@
 // Follows the jam for a box that has given each of its voices a job.
 import ./arpeggio { next_beat, next_up }
 import ./casting { is_carrying, is_first_melody_voice, is_heard_steadily, is_melody }
+import ./command { Command, obeyed }
 import ./jam { Jam, Note, is_oldest_first }
 import ./lineup { Lineup, Voice }
-import ./music { Part, Pitch, Tone }
-import ./voices { Command, are_distinct, has_pitch, obeyed }
+import ./music { Part, Pitch, Tone, are_distinct, has_pitch }
 
 type Arpeggio {
   voice: Size,

@@ -1,7 +1,7 @@
 import ./jam { Gesture }
 import ./lineup { Job, Role }
-import ./music { Part, Velocity }
-import ./subscription { PitchRange }
+import ./music { Velocity }
+import ./pitch_range { PitchRange }
 
 const ann = 1
 const bob = 2

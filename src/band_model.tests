@@ -2,12 +2,12 @@
 // The model calls none of the hub's code.
 import random
 import ./band { Band }
+import ./command { Command }
 import ./jam { Jam }
 import ./lineup { Job, Lineup, Role }
 import ./music { Pitch, Velocity }
+import ./pitch_range { PitchRange }
 import ./random_jam { Hands, Held, Pace, take_step }
-import ./subscription { PitchRange }
-import ./voices { Command }
 
 const ranges: List<(Pitch, Pitch)> = [(0, 127), (24, 47), (48, 72), (60, 71), (60, 67), (72, 96)]
 const step = 10ms

@@ -1,9 +1,8 @@
 // Decides which pitch each voice of a lineup sounds. The melody and bass voices are its leads.
-import ./chord { bass_score, melody_score }
 import ./jam { Note, is_oldest_first }
+import ./leads { bass_score, melody_score }
 import ./lineup { Job, Voice }
-import ./music { Pitch, Tone, Velocity }
-import ./voices { are_distinct, has_pitch }
+import ./music { Pitch, Tone, Velocity, are_distinct, has_pitch }
 
 // Whether one of the notes is heard on the voice while it sounds this pitch.
 pub spec fn is_carrying(voice: Voice, sounding: Pitch?, notes: [Note]) -> Bool {

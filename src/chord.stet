@@ -1,8 +1,8 @@
 // Ranks the notes that a box could play, so that it knows which to keep when voices run short.
 import ./jam { Note, is_oldest_first }
-import ./music { Pitch, Tone }
+import ./leads { bass_score, melody_score }
+import ./music { Pitch, Tone, are_distinct, has_pitch }
 import ./subscription { Subscription }
-import ./voices { are_distinct, has_pitch }
 
 // Whether somebody holds a note that the box plays at this pitch.
 pub spec fn is_held(notes: [Note], subscription: Subscription, pitch: Pitch) -> Bool {
@@ -39,7 +39,9 @@ pub fn rank(notes: [Note], subscription: Subscription, last_strike: Int) -> List
 
   claim result.any(tone => tone.is_new) == has_new_note(notes, subscription, last_strike)
   claim if melody(notes, subscription) is some(pitch) { has_pitch(result.first_items(1), pitch) }
+
   claim if bass(notes, subscription) is some(pitch) { has_pitch(result.first_items(2), pitch) }
+
   claim are_distinct(result)
   claim every later in 0..result.size {
     every earlier in 0..later {
@@ -82,9 +84,6 @@ pub fn rank(notes: [Note], subscription: Subscription, last_strike: Int) -> List
   tones
 }
 
-// The melody and the bass go by the pitches that were played, since folding can swap their order.
-// For the melody, any key that's down beats a note that only the pedal holds. Otherwise a falling
-// tune would be hidden behind its own first note.
 pub fn melody(notes: [Note], subscription: Subscription) -> Pitch? {
   claim (result is none) == notes.all(note => not can_play(subscription, note))
   claim result is none or any top in notes {
@@ -98,10 +97,6 @@ pub fn melody(notes: [Note], subscription: Subscription) -> Pitch? {
   place_best(notes, subscription, melody_score)
 }
 
-pub fn melody_score(note: Note) -> Int {
-  Int(note.pitch) + if note.is_key_down { 128 } else { 0 }
-}
-
 pub fn bass(notes: [Note], subscription: Subscription) -> Pitch? {
   claim (result is none) == notes.all(note => not can_play(subscription, note))
   claim result is none or any bottom in notes {
@@ -112,8 +107,6 @@ pub fn bass(notes: [Note], subscription: Subscription) -> Pitch? {
 
   place_best(notes, subscription, bass_score)
 }
-
-pub fn bass_score(note: Note) -> Int { -Int(note.pitch) }
 
 // Returns the box's pitch for the note with the highest score, of those that it can play.
 fn place_best(notes: [Note], subscription: Subscription, score: fn(Note) -> Int) -> Pitch? {

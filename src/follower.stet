@@ -1,8 +1,8 @@
 // What chooses a box's commands. Its connection is served in the same way for either kind.
 import ./band { Band }
+import ./command { Command }
 import ./jam { Jam }
 import ./sound_box { SoundBox }
-import ./voices { Command }
 
 pub type Follower = box(SoundBox) | band(Band)
 

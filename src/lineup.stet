@@ -1,7 +1,7 @@
 // What a box that describes each of its voices asks for, and so which notes each voice can play.
 import ./jam { Note }
 import ./music { Part, Pitch }
-import ./subscription { PitchRange }
+import ./pitch_range { PitchRange }
 
 pub const max_voices = 16
 

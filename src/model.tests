@@ -1,12 +1,14 @@
 // Plays random jams to a box, and compares what it sounds with a slow model of the rules. The model
 // calls none of the hub's code.
 import random
+import ./command { Command }
 import ./jam { Jam }
 import ./music { Pitch }
+import ./pitch_range { PitchRange }
 import ./random_jam { Hands, Held, Pace, take_step }
 import ./sound_box { SoundBox }
-import ./subscription { PitchRange, Subscription }
-import ./voices { Command, VoiceCount }
+import ./subscription { Subscription }
+import ./voices { VoiceCount }
 
 const ranges: List<(Int, Int)> = [(0, 127), (48, 72), (60, 71), (60, 67)]
 

@@ -21,3 +21,9 @@ pub data Tone {
   velocity: Velocity,
   is_new: Bool = false,  // whether it was struck since the box last followed the jam
 }
+
+pub spec fn has_pitch(tones: [Tone], pitch: Pitch) -> Bool {
+  any tone in tones { tone.pitch == pitch }
+}
+
+pub spec fn are_distinct(tones: [Tone]) -> Bool { tones.all_distinct(tone => tone.pitch) }

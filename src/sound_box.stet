@@ -1,10 +1,11 @@
 // Chooses which of the jam's notes one box plays.
 import ./arpeggio
-import ./chord { is_held, has_new_note }
+import ./chord { has_new_note, is_held }
+import ./command { Command, obeyed }
 import ./jam { Jam }
-import ./music { Pitch, Tone }
+import ./music { Pitch, Tone, are_distinct, has_pitch }
 import ./subscription { Subscription }
-import ./voices { Command, Voices, are_distinct, has_no_gap, has_pitch, is_filled_in_order, obeyed }
+import ./voices { Voices, has_no_gap, is_filled_in_order }
 
 // In an arpeggio all the voices but one hold the best-ranked tones, and the other tones take turns
 // on the voice that's left.

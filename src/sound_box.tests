@@ -1,6 +1,5 @@
 import ./jam { Gesture }
-import ./music { Pitch }
-import ./subscription { PitchRange }
+import ./pitch_range { PitchRange }
 import ./voices { VoiceCount }
 
 const ann = 1

@@ -5,12 +5,12 @@ import sockets { Sockets }
 import tasks
 import server/listener { Connection }
 import ./band { Band }
+import ./command { Command }
 import ./follower { Follower }
 import ./hub { Hub, SharedHub, Version }
 import ./jam { Gesture, TooManyNotes }
 import ./music { Part, Shifts, no_shifts }
 import ./sound_box { SoundBox }
-import ./voices { Command }
 import ./wire { Goodbye, Request }
 
 // A keyboard that loses power or Wi-Fi never closes its connection, so silence has to end it.

@@ -1,12 +1,8 @@
-// A box's voices, and the commands that change what they sound.
-import ./music { Pitch, Tone, Velocity }
+// What each of a box's voices is sounding.
+import ./command { Command, obeyed }
+import ./music { Pitch, Tone, are_distinct, has_pitch }
 
 pub type VoiceCount = u8 where it >= 1
-
-pub type Command =
-  | start(voice: u8, pitch: Pitch, velocity: Velocity)
-  | release(voice: u8, pitch: Pitch)
-  | restrike(voice: u8, pitch: Pitch, velocity: Velocity)  // a new attack on a pitch that goes on
 
 // The pitch that each voice is sounding, or none if it's silent.
 pub type Voices { pub readonly pitches: List<Pitch?> } where 1 <= pitches.size <= 255
@@ -25,36 +21,12 @@ pub fn Voices.count(self) -> Size { @pitches.size }
 
 pub fn Voices.is_sounding(self, pitch: Pitch) -> Bool { @pitches.has(pitch) }
 
-// What a box's voices sound after it obeys the commands. It's none if one of them names a voice
-// that the box doesn't have, starts a voice that's busy, or names a pitch that its voice isn't
-// sounding.
-pub spec fn obeyed(pitches: [Pitch?], commands: [Command]) -> [Pitch?]? {
-  command = commands.last() else return pitches
-  before = try obeyed(pitches, commands[..commands.size - 1])
-  match command {
-    :start(voice, pitch, _) => changed(before, voice, none, pitch)
-    :release(voice, pitch) => changed(before, voice, pitch, none)
-    :restrike(voice, pitch, _) => changed(before, voice, pitch, pitch)
-  }
-}
-
-spec fn changed(pitches: [Pitch?], voice: u8, from: Pitch?, to: Pitch?) -> [Pitch?]? {
-  if voice >= pitches.size or pitches[voice] != from { return none }
-  pitches[..voice] + [to] + pitches[voice + 1..]
-}
-
 // Whether no pitch that ends up sounding was released on the way, which a listener would hear.
 pub spec fn has_no_gap(commands: [Command], after: [Pitch?]) -> Bool {
   every command in commands {
     if command is :release(_, pitch) { not after.has(pitch) }
   }
 }
-
-pub spec fn has_pitch(tones: [Tone], pitch: Pitch) -> Bool {
-  any tone in tones { tone.pitch == pitch }
-}
-
-pub spec fn are_distinct(tones: [Tone]) -> Bool { tones.all_distinct(tone => tone.pitch) }
 
 // Whether each tone that has gained a voice left no earlier tone waiting.
 pub spec fn is_filled_in_order(before: [Pitch?], after: [Pitch?], tones: [Tone]) -> Bool {

@@ -1,10 +1,12 @@
 // The binary protocol. A frame is one byte that gives its body's size, and then the body. A body is
 // a letter and its fields, or is empty for a heartbeat.
+import ./command { Command }
 import ./jam { Gesture }
 import ./lineup { Job, Lineup, Role }
 import ./music { Part, Pitch, Shift, Velocity }
-import ./subscription { PitchRange, Subscription }
-import ./voices { Command, VoiceCount }
+import ./pitch_range { PitchRange }
+import ./subscription { Subscription }
+import ./voices { VoiceCount }
 
 // No body is longer than this, apart from that of a `V`.
 pub const max_fixed_size = 7
