@@ -4,13 +4,13 @@ import shared_state
 import sockets { Sockets }
 import tasks
 import server/listener { Connection }
-import ./band { Band }
+import ./any_box { AnyBox }
+import ./b_box { BBox }
 import ./command { Command }
-import ./follower { Follower }
 import ./hub { Hub, SharedHub, Version }
 import ./jam { Gesture, TooManyNotes }
 import ./music { Part, Shifts, no_shifts }
-import ./sound_box { SoundBox }
+import ./v_box { VBox }
 import ./wire { Goodbye, Request }
 
 // A keyboard that loses power or Wi-Fi never closes its connection, so silence has to end it.
@@ -51,14 +51,14 @@ pub fn handle_connection(edit connection: Connection) {
 
   // The jam and the box get what the client sent, unchanged.
   claim before Hub.play(_, _, _, gesture, _) { last read_request returned :play(gesture) }
-  claim before SoundBox.new(subscription) { last read_request returned :box(subscription) }
-  claim before Band.new(lineup) { last read_request returned :band(lineup) }
+  claim before BBox.new(subscription) { last read_request returned :b_box(subscription) }
+  claim before VBox.new(subscription) { last read_request returned :v_box(subscription) }
 
   {
     match read_request(edit connection, is_first: true) {
       :keyboard => serve_keyboard(edit connection)
-      :box(subscription) => serve_box(edit connection, :box(SoundBox(subscription)))
-      :band(lineup) => serve_box(edit connection, :band(Band(lineup)))
+      :b_box(subscription) => serve_box(edit connection, :b_box(BBox(subscription)))
+      :v_box(subscription) => serve_box(edit connection, :v_box(VBox(subscription)))
       :heartbeat | :play(_) | :transpose(_, _) => fail Goodbye.bad_frame
     }
   } catch Goodbye(reason) {
@@ -80,8 +80,8 @@ fn read_request(edit connection: Connection, is_first: Bool = false) -> Request 
 
   // Waiting for the rest of a frame that can't be right would leave a keyboard's notes sounding.
   if size > wire.max_fixed_size {
-    is_lineup = is_first and wire.is_lineup_size(size) and connection.peek(1) == ['V']
-    if not is_lineup { fail Goodbye.bad_frame }
+    is_v = is_first and wire.is_v_size(size) and connection.peek(1) == ['V']
+    if not is_v { fail Goodbye.bad_frame }
   }
 
   wire.parse_request(connection.read_exact(size)) else fail Goodbye.bad_frame
@@ -133,7 +133,7 @@ fn serve_keyboard(edit connection: Connection) {
       :heartbeat => {}
       :play(gesture) => seat.play(gesture, shifts)
       :transpose(part, shift) => shifts[part] = shift
-      :keyboard | :box(_) | :band(_) => fail Goodbye.bad_frame
+      :keyboard | :b_box(_) | :v_box(_) => fail Goodbye.bad_frame
     }
 
     // Let the boxes and the other players have a turn, however many frames are waiting.
@@ -142,7 +142,7 @@ fn serve_keyboard(edit connection: Connection) {
   }
 }
 
-fn serve_box(edit connection: Connection, take box: Follower) {
+fn serve_box(edit connection: Connection, take box: AnyBox) {
   // On a system that lacks this option, a dead box keeps its place until TCP gives up.
   _ = Sockets.set_option(connection.socket, :user_timeout, :time(max_unacknowledged))
   limit_backlog(connection.socket)
@@ -172,13 +172,13 @@ fn limit_backlog(socket: net.Conn) {
 }
 
 // Sends the box its notes until the connection ends.
-fn feed_box(edit connection: Connection, edit box: Follower) {
+fn feed_box(edit connection: Connection, edit box: AnyBox) {
   // The box follows what the hub gives it, and has caught up whenever it waits for more.
-  claim before SoundBox.follow(_, followed_jam, _) {
+  claim before BBox.follow(_, followed_jam, _) {
     last next_version returned some(version) and identical(followed_jam, version.jam.value)
   }
 
-  claim before Band.follow(_, followed_jam, _) {
+  claim before VBox.follow(_, followed_jam, _) {
     last next_version returned some(version) and identical(followed_jam, version.jam.value)
   }
 

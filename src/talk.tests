@@ -150,7 +150,7 @@ test "a player's notes are released at once if their connection is reset" {
   })
 }
 
-test "a band's arpeggio voice steps on time, and stops when one pitch is left" {
+test "a `V` box's arpeggio voice steps on time, and stops when one pitch is left" {
   with_hub(() => {
     box = join(v_hello([role(arpeggio, 48, 71)], step_ms: 50))
     ann = join(keyboard_hello + press(60))

@@ -1,29 +1,30 @@
 // The binary protocol. A frame is one byte that gives its body's size, and then the body. A body is
 // a letter and its fields, or is empty for a heartbeat.
+import ./b_subscription { BSubscription }
+import ./b_voices { BVoiceCount }
 import ./command { Command }
 import ./jam { Gesture }
-import ./lineup { Job, Lineup, Role }
 import ./music { Part, Pitch, Shift, Velocity }
 import ./pitch_range { PitchRange }
-import ./subscription { Subscription }
-import ./voices { VoiceCount }
+import ./v_subscription { VJob, VRole, VSubscription }
 
 // No body is longer than this, apart from that of a `V`.
 pub const max_fixed_size = 7
 
-const role_size = 5
+const v_role_size = 5
 
 // Whether a `V` can have a body of this size.
-pub fn is_lineup_size(size: Size) -> Bool {
-  2 + role_size <= size <= 2 + lineup.max_voices * role_size and (size - 2) % role_size == 0
+pub fn is_v_size(size: Size) -> Bool {
+  2 + v_role_size <= size <= 2 + v_subscription.max_voices * v_role_size
+    and (size - 2) % v_role_size == 0
 }
 
 // What a client sends.
 pub type Request =
   | heartbeat
   | keyboard
-  | box(Subscription)
-  | band(Lineup)
+  | b_box(BSubscription)
+  | v_box(VSubscription)
   | play(Gesture)
   | transpose(part: Part, shift: Shift)
 
@@ -41,17 +42,17 @@ pub spec fn spells(body: [u8], request: Request) -> Bool {
   match request {
     :heartbeat => body.is_empty()
     :keyboard => body == ['K']
-    :box(wanted) => body is ['B', parts_high, parts_low, low, high, voices, step]
+    :b_box(wanted) => body is ['B', parts_high, parts_low, low, high, voices, step]
       and wanted.parts == 256 * Int(parts_high) + parts_low
       and wanted.range.low == low
       and wanted.range.high == high
       and wanted.voices == voices
       and wanted.arpeggio_step == if step == 0 { none } else { Duration.from_ms(step) }
-    :band(wanted) => body is ['V', step, ..]
+    :v_box(wanted) => body is ['V', step, ..]
       and body.size == 2 + 5 * wanted.roles.size
       and wanted.arpeggio_step == (if step == 0 { none } else { Duration.from_ms(step) })
       and every voice, role in wanted.roles {
-        spells_role(body[2 + 5 * voice..7 + 5 * voice], role)
+        spells_v_role(body[2 + 5 * voice..7 + 5 * voice], role)
       }
     :play(:start(part, pitch, velocity)) => body == ['N', part, pitch, velocity]
     :play(:release(part, pitch)) => body == ['R', part, pitch] or body == ['N', part, pitch, 0]
@@ -61,7 +62,7 @@ pub spec fn spells(body: [u8], request: Request) -> Bool {
   }
 }
 
-spec fn spells_role(fields: [u8], role: Role) -> Bool {
+spec fn spells_v_role(fields: [u8], role: VRole) -> Bool {
   fields is [job, parts_high, parts_low, low, high]
     and (job, role.job) is (0, :melody) | (1, :bass) | (2, :harmony) | (3, :arpeggio)
     and role.parts == 256 * Int(parts_high) + parts_low
@@ -73,21 +74,19 @@ spec fn spells_role(fields: [u8], role: Role) -> Bool {
 pub fn parse_request(body: [u8]) -> Request? {
   // Every request comes out as it was sent, and nothing else is taken for one.
   claim every request: Request { (result == request) == spells(body, request) }
-  claim result is none
-    or body.size <= max_fixed_size
-    or (body[0] == 'V' and is_lineup_size(body.size))
+  claim result is none or body.size <= max_fixed_size or (body[0] == 'V' and is_v_size(body.size))
   claim never panics
 
   match body {
     [] => :heartbeat
     ['K'] => :keyboard
-    ['B', parts_high, parts_low, low, high, voices, step] if low <= high => :box(Subscription {
+    ['B', parts_high, parts_low, low, high, voices, step] if low <= high => :b_box(BSubscription {
       parts: (u16(parts_high) << 8) | parts_low,
       range: PitchRange { low: try Pitch.of(low), high: try Pitch.of(high) },
-      voices: try VoiceCount.of(voices),
+      voices: try BVoiceCount.of(voices),
       arpeggio_step: if step == 0 { none } else { Duration.from_ms(step) },
     })
-    ['V', step, ..] if is_lineup_size(body.size) => :band(try parse_lineup(step, body[2..]))
+    ['V', step, ..] if is_v_size(body.size) => :v_box(try parse_v_subscription(step, body[2..]))
 
     // As in MIDI, a start with a velocity of 0 is a release.
     ['R', part, pitch] | ['N', part, pitch, 0] => {
@@ -103,27 +102,31 @@ pub fn parse_request(body: [u8]) -> Request? {
   }
 }
 
-fn parse_lineup(step: u8, fields: [u8]) -> Lineup? {
-  var roles = List<Role>()
-  for voice in 0..fields.size / role_size {
-    roles.push(try parse_role(fields[role_size * voice..role_size * (voice + 1)]))
+fn parse_v_subscription(step: u8, fields: [u8]) -> VSubscription? {
+  var roles = List<VRole>()
+  for voice in 0..fields.size / v_role_size {
+    roles.push(try parse_v_role(fields[v_role_size * voice..v_role_size * (voice + 1)]))
   }
 
   arpeggio_step: Duration? = if step == 0 { none } else { Duration.from_ms(step) }
-  if lineup.is_valid(roles, arpeggio_step) { Lineup { roles, arpeggio_step } } else { none }
+  if v_subscription.is_valid(roles, arpeggio_step) {
+    VSubscription { roles, arpeggio_step }
+  } else {
+    none
+  }
 }
 
-fn parse_role(fields: [u8]) -> Role? {
+fn parse_v_role(fields: [u8]) -> VRole? {
   [job, parts_high, parts_low, low, high] = fields else return none
   if low > high { return none }
-  Role {
+  VRole {
     job: try job_of(job),
     parts: (u16(parts_high) << 8) | parts_low,
     range: PitchRange { low: try Pitch.of(low), high: try Pitch.of(high) },
   }
 }
 
-table job_of(code: u8) -> Job? {
+table job_of(code: u8) -> VJob? {
   0    => :melody
   1    => :bass
   2    => :harmony

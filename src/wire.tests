@@ -24,20 +24,20 @@ test "a keyboard's fields come out as they were sent" (
 test "a box's fields come out as they were sent" (
   parts: u16,
   range: PitchRange,
-  voices: VoiceCount,
+  voices: BVoiceCount,
   step_ms: u8,
 ) {
   body = concat([['B'], parts.be_bytes(), [range.low, range.high, voices, step_ms]])
   arpeggio_step: Duration? = if step_ms > 0 { 1ms * step_ms } else { none }
-  expect parse_request(body) == :box(Subscription { parts, range, voices, arpeggio_step })
+  expect parse_request(body) == :b_box(BSubscription { parts, range, voices, arpeggio_step })
 }
 
 test "each voice's fields come out as they were sent" (parts: u16, range: PitchRange) {
-  jobs: List<Job> = [:melody, :bass, :harmony, :arpeggio]
+  jobs: List<VJob> = [:melody, :bass, :harmony, :arpeggio]
   fields = List.filled_by(4, job => concat([[u8(job)], parts.be_bytes(), [range.low, range.high]]))
-  roles = jobs.map(job => Role { job, parts, range })
+  roles = jobs.map(job => VRole { job, parts, range })
   expect parse_request(concat([['V', 255], fields.join([])]))
-    == :band(Lineup { roles, arpeggio_step: 255ms })
+    == :v_box(VSubscription { roles, arpeggio_step: 255ms })
 }
 
 test "a `T` is accepted for just the parts up to 15 and the shifts from 16 to 112" {

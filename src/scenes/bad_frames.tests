@@ -51,7 +51,7 @@ test "only a keyboard may send `T`" {
   })
 }
 
-test "a keyboard that sends a lineup, or just its size, loses its notes at once" {
+test "a keyboard that sends a `V`, or just its size, loses its notes at once" {
   with_server(() => {
     _ = send("box", b_hello(1))
     _ = send("ann", keyboard_hello + press(60))
@@ -61,7 +61,7 @@ test "a keyboard that sends a lineup, or just its size, loses its notes at once"
   })
 }
 
-test "a band is released before it's refused for sending anything but a heartbeat" {
+test "a `V` box is released before it's refused for sending anything but a heartbeat" {
   with_server(() => {
     hello = v_hello([role(melody)])
     _ = send("ann", keyboard_hello + press(60))

@@ -16,7 +16,7 @@ test "a keyboard is welcomed, even if its frame arrives in pieces" {
   })
 }
 
-test "a band may have 1 to 16 voices, and its frame may arrive in pieces" {
+test "a `V` box may have 1 to 16 voices, and its frame may arrive in pieces" {
   with_server(() => {
     hello = v_hello(List.filled(each(1..=16), role(harmony)))
     for piece in [hello[..1], hello[1..2]] { expect send("box", piece).is_empty() }
@@ -44,7 +44,7 @@ test "a bad first frame ends the connection" {
   })
 }
 
-test "a bad subscription is refused, and so is anything but a heartbeat after a good one" {
+test "a bad `B` is refused, and so is anything but a heartbeat after a good one" {
   with_server(() => {
     bad = each(b_hello(0), b_hello(1, low: 61, high: 60), b_hello(1, high: 128))
     expect send("bad", bad) == bad_frame
@@ -55,7 +55,7 @@ test "a bad subscription is refused, and so is anything but a heartbeat after a 
   })
 }
 
-test "a bad lineup is refused" {
+test "a bad `V` is refused" {
   with_server(() => {
     bad = each(
       v_hello([]),
@@ -74,7 +74,7 @@ test "a bad lineup is refused" {
   })
 }
 
-test "a long first frame is refused as soon as it can't be a lineup" {
+test "a long first frame is refused as soon as it can't be a `V`" {
   with_server(() => {
     expect send("box", each("\x08", "\x57", "\x0cB")) == bad_frame
   })

@@ -69,7 +69,7 @@ test "players who play and leave at once never silence a held pitch, or leave on
   check_players_leaving_at_once(b_hello(2), 2)
 }
 
-test "players who play and leave at once never silence a band's held note, or leave one stuck" {
+test "players who play and leave at once never silence a `V` box's held note, or leave one stuck" {
   check_players_leaving_at_once(v_hello([role(melody), role(harmony), role(bass)]), 3)
 }
 

@@ -71,7 +71,7 @@ test "a burst of very short notes is played in full" {
   })
 }
 
-test "a band's voices each play their own job, parts and range" {
+test "a `V` box's voices each play their own job, parts and range" {
   with_server(() => {
     hello = codec.from_hex("1656000000013c600200023054010002183b020200007f") else panic("bad hex")
     expect send("box", hello) == welcome
@@ -97,7 +97,7 @@ test "a band's voices each play their own job, parts and range" {
   })
 }
 
-test "a band that joins late starts with the notes that a pedal holds" {
+test "a `V` box that joins late starts with the notes that a pedal holds" {
   with_server(() => {
     chord: List<u8> = [40, 60, 67, 79]
     _ = send("ann", keyboard_hello + pedal(1) + chord.flat_map(pitch => press(pitch)))

@@ -86,7 +86,7 @@ test "the melody goes by the shifted pitch" {
   })
 }
 
-test "a shift takes a key across a band's split" {
+test "a shift takes a key across a `V` box's split" {
   with_duet(v_hello([role(melody, 72, 96), role(harmony, 48, 96), role(bass, 24, 47)]), () => {
     expect play("ann", transpose(40) + press(60)) == on(2, 36)
     expect play("bob", transpose(76) + press(64)) == on(0, 76)

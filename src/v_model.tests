@@ -1,44 +1,44 @@
-// Plays random jams to a band, and compares each of its commands with a slow model of the rules.
+// Plays random jams to a `V` box, and compares each of its commands with a slow model of the rules.
 // The model calls none of the hub's code.
 import random
-import ./band { Band }
 import ./command { Command }
 import ./jam { Jam }
-import ./lineup { Job, Lineup, Role }
 import ./music { Pitch, Velocity }
 import ./pitch_range { PitchRange }
 import ./random_jam { Hands, Held, Pace, take_step }
+import ./v_box { VBox }
+import ./v_subscription { VJob, VRole, VSubscription }
 
 const ranges: List<(Pitch, Pitch)> = [(0, 127), (24, 47), (48, 72), (60, 71), (60, 67), (72, 96)]
 const step = 10ms
 
-fn random_lineup(edit rng: random.Rng) -> Lineup {
-  jobs: List<Job> = [:melody, :bass, :harmony, :harmony]
-  var roles = List<Role>()
+fn random_subscription(edit rng: random.Rng) -> VSubscription {
+  jobs: List<VJob> = [:melody, :bass, :harmony, :harmony]
+  var roles = List<VRole>()
   for _ in 0..=rng.below(if rng.below(8) == 0 { 16 } else { 5 }) {
     (low, high) = ranges[rng.below(ranges.size)]
     job = jobs[rng.below(jobs.size)]
-    roles.push(Role { job, parts: u16(rng.below(8)), range: PitchRange { low, high } })
+    roles.push(VRole { job, parts: u16(rng.below(8)), range: PitchRange { low, high } })
   }
 
-  if rng.below(2) == 0 { return Lineup { roles } }
+  if rng.below(2) == 0 { return VSubscription { roles } }
   roles[rng.below(roles.size)].job = :arpeggio
-  Lineup { roles, arpeggio_step: step }
+  VSubscription { roles, arpeggio_step: step }
 }
 
 type Model {
-  roles: List<Role>,
+  roles: List<VRole>,
   sounding: List<Int?>,
   hands: Hands,
   next_step: MonotonicTime? = none,
 }
 
-fn Model.voices(self, jobs: [Job]) -> List<Int> {
+fn Model.voices(self, jobs: [VJob]) -> List<Int> {
   List.filled_by(@roles.size, voice => voice).filter(voice => jobs.has(@roles[voice].job))
 }
 
 // How many octaves up a note has to go to fit a voice that has its part.
-fn octaves(role: Role, note: Held) -> Int? {
+fn octaves(role: VRole, note: Held) -> Int? {
   if Int(role.parts) / Int(2).pow(note.key.part) % 2 == 0 { return none }
   for size in 0..=10 {
     for shift in [size, -size] {
@@ -149,7 +149,7 @@ fn Model.commands_since(self, before: [Int?]) -> List<Command> {
 
 // Follows the jam, and checks that the rules did no harm.
 fn Model.follow(edit self, now: MonotonicTime) -> List<Command> {
-  all = @voices(Job.all)
+  all = @voices(VJob.all)
   before = copy @sounding
   heard = @hands.held.filter(note => @is_heard(note, all))
   has_new_note =
@@ -176,30 +176,30 @@ fn Model.step_arpeggio(edit self, now: MonotonicTime) -> List<Command> {
   @commands_since(before)
 }
 
-test "a band follows the rules through a random jam" (seed: u64, pace: Pace, transposes: Bool) {
+test "a `V` box follows the rules through a random jam" (seed: u64, pace: Pace, transposes: Bool) {
   var rng = random.new(seed)
-  lineup = random_lineup(edit rng)
-  var band = Band(lineup), jam = Jam(), now = Clock.monotonic()
+  subscription = random_subscription(edit rng)
+  var box = VBox(subscription), jam = Jam(), now = Clock.monotonic()
   var model = Model {
-    roles: lineup.roles,
-    sounding: List.filled(lineup.roles.size, none),
+    roles: subscription.roles,
+    sounding: List.filled(subscription.roles.size, none),
     hands: Hands { transposes },
   }
 
   for round in 0..80 {
     missed = rng.below(1 + if round == 0 { pace.first_missed } else { pace.later_missed })
     for _ in 0..=missed { take_step(edit rng, edit jam, edit model.hands) }
-    expect band.follow(jam, now) == model.follow(now)
+    expect box.follow(jam, now) == model.follow(now)
 
     for _ in 0..rng.below(4) {
       now += step / 2
-      expect band.step_arpeggio(now) == model.step_arpeggio(now)
+      expect box.step_arpeggio(now) == model.step_arpeggio(now)
     }
 
-    expect band.next_step() == model.next_step
+    expect box.next_step() == model.next_step
   }
 
   before = copy model.sounding
   model.sounding.fill(none)
-  expect band.silence() == model.commands_since(before)
+  expect box.silence() == model.commands_since(before)
 }

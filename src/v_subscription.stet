@@ -1,32 +1,32 @@
-// What a box that describes each of its voices asks for, and so which notes each voice can play.
+// What a `V` box asks for, and so which notes each voice can play.
 import ./jam { Note }
 import ./music { Part, Pitch }
 import ./pitch_range { PitchRange }
 
 pub const max_voices = 16
 
-pub table Job | is_lead: Bool {
-  melody      | true
-  bass        | true
-  harmony     | false
-  arpeggio    | false
+pub table VJob | is_lead: Bool {
+  melody       | true
+  bass         | true
+  harmony      | false
+  arpeggio     | false
 }
 
-pub data Role {
-  job: Job,
+pub data VRole {
+  job: VJob,
   parts: u16,  // Bit n is set if the voice plays part n.
   range: PitchRange,
 }
 
-spec fn Role.has_part(self, part: Part) -> Bool { has_bit(@parts, part) }
+spec fn VRole.has_part(self, part: Part) -> Bool { has_bit(@parts, part) }
 
 spec fn has_bit(parts: u16, part: Part) -> Bool { (parts & (u16(1) << part)) != 0 }
 
 // How many semitones a pitch has to move to be in the voice's range, or none if it can't be.
-fn Role.distance(self, pitch: Pitch) -> Int? { (Int(try @range.fold(pitch)) - pitch).abs() }
+fn VRole.distance(self, pitch: Pitch) -> Int? { (Int(try @range.fold(pitch)) - pitch).abs() }
 
 // Whether the voice leaves this pitch to any other that's a better fit.
-fn Role.gives_way(self, pitch: Pitch) -> Bool {
+fn VRole.gives_way(self, pitch: Pitch) -> Bool {
   match @job {
     :melody => pitch < @range.low
     :bass => pitch > @range.high
@@ -34,13 +34,13 @@ fn Role.gives_way(self, pitch: Pitch) -> Bool {
   }
 }
 
-pub data Lineup {
-  roles: List<Role>,  // one for each voice, by number
+pub data VSubscription {
+  roles: List<VRole>,  // one for each voice, by number
   // how long each note of an arpeggio lasts, if a voice has that job
   arpeggio_step: Duration? = none,
 } where is_valid(roles, arpeggio_step)
 
-pub fn is_valid(roles: [Role], arpeggio_step: Duration?) -> Bool {
+pub fn is_valid(roles: [VRole], arpeggio_step: Duration?) -> Bool {
   // This decides which frames are accepted, so it's checked against the protocol's own words.
   claim result
     == (1 <= roles.size <= 16
@@ -52,7 +52,7 @@ pub fn is_valid(roles: [Role], arpeggio_step: Duration?) -> Bool {
 }
 
 // The pitch at which a voice with this role plays a note, by the rule in README.md.
-pub spec fn Lineup.place(self, role: Role, part: Part, pitch: Pitch) -> Pitch? {
+pub spec fn VSubscription.place(self, role: VRole, part: Part, pitch: Pitch) -> Pitch? {
   if not role.has_part(part) { return none }
   placed = try role.range.fold(pitch)
   is_outside = (role.job == :melody and pitch < role.range.low)
@@ -67,7 +67,7 @@ pub spec fn Lineup.place(self, role: Role, part: Part, pitch: Pitch) -> Pitch? {
 }
 
 // The parts on which a voice with this role can play a pitch.
-fn Lineup.parts_for(self, role: Role, pitch: Pitch) -> u16 {
+fn VSubscription.parts_for(self, role: VRole, pitch: Pitch) -> u16 {
   claim every part: Part {
     has_bit(result, part) == (@place(role, part, pitch) is not none)
   }
@@ -90,25 +90,25 @@ fn Lineup.parts_for(self, role: Role, pitch: Pitch) -> u16 {
 }
 
 // What one voice can play. That depends on all the others, so it's worked out once for each pitch.
-pub type Voice { pub readonly job: Job, parts: [u16; 128], landings: [Pitch?; 128] }
+pub type VVoice { pub readonly job: VJob, parts: [u16; 128], landings: [Pitch?; 128] }
 
 // Whether the voice has the role's job, and plays each note where the role does.
-pub spec fn Lineup.describes(self, role: Role, voice: Voice) -> Bool {
+pub spec fn VSubscription.describes(self, role: VRole, voice: VVoice) -> Bool {
   voice.job == role.job and every part: Part {
     every pitch: Pitch { voice.place(part, pitch) == @place(role, part, pitch) }
   }
 }
 
-pub fn Lineup.voices(self) -> List<Voice> {
+pub fn VSubscription.voices(self) -> List<VVoice> {
   claim result.size == @roles.size and every at, role in @roles { @describes(role, result[at]) }
 
   @roles.map(role => @voice(role))
 }
 
-fn Lineup.voice(self, role: Role) -> Voice {
+fn VSubscription.voice(self, role: VRole) -> VVoice {
   claim @describes(role, result)
 
-  var voice = Voice { job: role.job, parts: [0; 128], landings: [none; 128] }
+  var voice = VVoice { job: role.job, parts: [0; 128], landings: [none; 128] }
   for pitch in 0..128 {
     voice.parts[pitch] = @parts_for(role, Pitch(pitch))
     voice.landings[pitch] = role.range.fold(Pitch(pitch))
@@ -118,19 +118,19 @@ fn Lineup.voice(self, role: Role) -> Voice {
 }
 
 // Returns the pitch at which the voice plays a note, or none if it can't play it.
-pub fn Voice.place(self, part: Part, pitch: Pitch) -> Pitch? {
+pub fn VVoice.place(self, part: Part, pitch: Pitch) -> Pitch? {
   if ((@parts[pitch] >> part) & 1) == 1 { @landings[pitch] } else { none }
 }
 
-pub fn Voice.can_play(self, note: Note) -> Bool { @place(note.part, note.pitch) is not none }
+pub fn VVoice.can_play(self, note: Note) -> Bool { @place(note.part, note.pitch) is not none }
 
 // Whether the note is heard on this voice while it sounds that pitch.
-pub fn Voice.carries(self, note: Note, sounding: Pitch?) -> Bool {
+pub fn VVoice.carries(self, note: Note, sounding: Pitch?) -> Bool {
   sounding is not none and @place(note.part, note.pitch) == sounding
 }
 
 // No note is lost because voices give way to each other.
-pub proof fn some_voice_plays(wanted: Lineup, role: Role, part: Part, pitch: Pitch) {
+pub proof fn some_voice_plays(wanted: VSubscription, role: VRole, part: Part, pitch: Pitch) {
   require wanted.roles.has(role) and role.has_part(part) and role.range.fold(pitch) is not none
   claim any player in wanted.roles { wanted.place(player, part, pitch) is not none }
   decreases role.distance(pitch) else 0

@@ -1,18 +1,18 @@
+import ./b_voices { BVoiceCount }
 import ./jam { Gesture }
 import ./pitch_range { PitchRange }
-import ./voices { VoiceCount }
 
 const ann = 1
 const bob = 2
 
 // One box that follows a jam. It plays part 0, from C3 to C5.
-type Stage { jam: Jam, box: SoundBox, now: MonotonicTime }
+type Stage { jam: Jam, box: BBox, now: MonotonicTime }
 
-fn Stage.new(voices: VoiceCount, arpeggio_step: Duration? = none) -> Stage {
+fn Stage.new(voices: BVoiceCount, arpeggio_step: Duration? = none) -> Stage {
   range = PitchRange { low: 48, high: 72 }
   Stage {
     jam: Jam(),
-    box: SoundBox(Subscription { parts: 1, range, voices, arpeggio_step }),
+    box: BBox(BSubscription { parts: 1, range, voices, arpeggio_step }),
     now: Clock.monotonic(),
   }
 }
@@ -40,7 +40,7 @@ fn Stage.sounding(self) -> List<Pitch> { @box.voices.pitches.filter_map(pitch =>
 test "a box keeps the melody, then the bass, then the newest notes" {
   expected: List<List<Pitch>> = [[72], [48, 72], [48, 55, 72], [48, 55, 64, 72]]
   voices = each(1..=4)
-  var stage = Stage(VoiceCount(voices))
+  var stage = Stage(BVoiceCount(voices))
   stage.press(ann, [60, 72, 48, 64, 55])
   expect stage.sounding() == expected[voices - 1]
 }
@@ -117,7 +117,7 @@ test "an arpeggio runs upward on one voice, while the others hold the melody and
     [[48, 60, 72], [48, 64, 72], [48, 60, 72]],
   ]
   voices = each(1..=3)
-  var stage = Stage(VoiceCount(voices), 20ms)
+  var stage = Stage(BVoiceCount(voices), 20ms)
   stage.press(ann, [72, 48, 60, 64])
   for pitches in expected[voices - 1] {
     expect stage.wait(19ms).is_empty()

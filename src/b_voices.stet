@@ -1,11 +1,11 @@
-// What each of a box's voices is sounding.
+// What each of a `B` box's voices is sounding.
 import ./command { Command, obeyed }
 import ./music { Pitch, Tone, are_distinct, has_pitch }
 
-pub type VoiceCount = u8 where it >= 1
+pub type BVoiceCount = u8 where it >= 1
 
 // The pitch that each voice is sounding, or none if it's silent.
-pub type Voices { pub readonly pitches: List<Pitch?> } where 1 <= pitches.size <= 255
+pub type BVoices { pub readonly pitches: List<Pitch?> } where 1 <= pitches.size <= 255
   // No pitch takes up two voices.
   claim is_each_pitch_once(@pitches)
 
@@ -15,11 +15,11 @@ spec fn is_each_pitch_once(pitches: [Pitch?]) -> Bool {
   }
 }
 
-pub fn Voices.new(count: VoiceCount) -> Voices { Voices { pitches: List.filled(count, none) } }
+pub fn BVoices.new(count: BVoiceCount) -> BVoices { BVoices { pitches: List.filled(count, none) } }
 
-pub fn Voices.count(self) -> Size { @pitches.size }
+pub fn BVoices.count(self) -> Size { @pitches.size }
 
-pub fn Voices.is_sounding(self, pitch: Pitch) -> Bool { @pitches.has(pitch) }
+pub fn BVoices.is_sounding(self, pitch: Pitch) -> Bool { @pitches.has(pitch) }
 
 // Whether no pitch that ends up sounding was released on the way, which a listener would hear.
 pub spec fn has_no_gap(commands: [Command], after: [Pitch?]) -> Bool {
@@ -39,7 +39,7 @@ pub spec fn is_filled_in_order(before: [Pitch?], after: [Pitch?], tones: [Tone])
 
 // Releases each pitch that isn't among the tones, and gives the free voices to the tones in order.
 // A pitch that's already sounding stays on its voice. Returns the commands that tell the box so.
-pub fn Voices.sound(edit self, tones: [Tone]) -> List<Command> {
+pub fn BVoices.sound(edit self, tones: [Tone]) -> List<Command> {
   claim @pitches.size == old @pitches.size
   claim obeyed(old @pitches, result) == @pitches
   claim has_no_gap(result, @pitches)

@@ -1,21 +1,21 @@
-// Ranks the notes that a box could play, so that it knows which to keep when voices run short.
+// Ranks the notes that a `B` box could play, so that it knows which to keep when voices run short.
+import ./b_subscription { BSubscription }
 import ./jam { Note, is_oldest_first }
 import ./leads { bass_score, melody_score }
 import ./music { Pitch, Tone, are_distinct, has_pitch }
-import ./subscription { Subscription }
 
 // Whether somebody holds a note that the box plays at this pitch.
-pub spec fn is_held(notes: [Note], subscription: Subscription, pitch: Pitch) -> Bool {
+pub spec fn is_held(notes: [Note], subscription: BSubscription, pitch: Pitch) -> Bool {
   any note in notes { subscription.place(note.part, note.pitch) == pitch }
 }
 
 // Whether somebody holds a note that the box plays, and that was struck after `last_strike`.
-pub spec fn has_new_note(notes: [Note], subscription: Subscription, last_strike: Int) -> Bool {
+pub spec fn has_new_note(notes: [Note], subscription: BSubscription, last_strike: Int) -> Bool {
   any note in notes { note.strike > last_strike and can_play(subscription, note) }
 }
 
 // Whether the box has a note at `pitch` that's newer than all of its notes at `other`.
-spec fn is_newer(notes: [Note], subscription: Subscription, pitch: Pitch, other: Pitch) -> Bool {
+spec fn is_newer(notes: [Note], subscription: BSubscription, pitch: Pitch, other: Pitch) -> Bool {
   any newest in notes {
     subscription.place(newest.part, newest.pitch) == pitch and every note in notes {
       if subscription.place(note.part, note.pitch) == other { note.strike < newest.strike }
@@ -23,14 +23,14 @@ spec fn is_newer(notes: [Note], subscription: Subscription, pitch: Pitch, other:
   }
 }
 
-spec fn can_play(subscription: Subscription, note: Note) -> Bool {
+spec fn can_play(subscription: BSubscription, note: Note) -> Bool {
   subscription.place(note.part, note.pitch) is not none
 }
 
 // Returns a tone for each pitch that the box could play: the melody, then the bass, then the rest
 // from newest to oldest. Notes that land on one pitch become one tone, as loud as the newest.
 // A tone is new if it was struck after `last_strike`.
-pub fn rank(notes: [Note], subscription: Subscription, last_strike: Int) -> List<Tone> {
+pub fn rank(notes: [Note], subscription: BSubscription, last_strike: Int) -> List<Tone> {
   proved require is_oldest_first(notes)
   claim every tone in result { is_held(notes, subscription, tone.pitch) }
   claim every pitch: Pitch {
@@ -84,7 +84,7 @@ pub fn rank(notes: [Note], subscription: Subscription, last_strike: Int) -> List
   tones
 }
 
-pub fn melody(notes: [Note], subscription: Subscription) -> Pitch? {
+pub fn melody(notes: [Note], subscription: BSubscription) -> Pitch? {
   claim (result is none) == notes.all(note => not can_play(subscription, note))
   claim result is none or any top in notes {
     subscription.place(top.part, top.pitch) == result and every note in notes {
@@ -97,7 +97,7 @@ pub fn melody(notes: [Note], subscription: Subscription) -> Pitch? {
   place_best(notes, subscription, melody_score)
 }
 
-pub fn bass(notes: [Note], subscription: Subscription) -> Pitch? {
+pub fn bass(notes: [Note], subscription: BSubscription) -> Pitch? {
   claim (result is none) == notes.all(note => not can_play(subscription, note))
   claim result is none or any bottom in notes {
     subscription.place(bottom.part, bottom.pitch) == result and every note in notes {
@@ -109,7 +109,7 @@ pub fn bass(notes: [Note], subscription: Subscription) -> Pitch? {
 }
 
 // Returns the box's pitch for the note with the highest score, of those that it can play.
-fn place_best(notes: [Note], subscription: Subscription, score: fn(Note) -> Int) -> Pitch? {
+fn place_best(notes: [Note], subscription: BSubscription, score: fn(Note) -> Int) -> Pitch? {
   var best: Pitch? = none, best_score = 0
   for at, note in notes {
     invariant best is none or any done in notes[..at] {

@@ -1,19 +1,19 @@
-// Chooses which of the jam's notes one box plays.
+// Chooses which of the jam's notes a `B` box plays.
 import ./arpeggio
-import ./chord { has_new_note, is_held }
+import ./b_chord { has_new_note, is_held }
+import ./b_subscription { BSubscription }
+import ./b_voices { BVoices, has_no_gap, is_filled_in_order }
 import ./command { Command, obeyed }
 import ./jam { Jam }
 import ./music { Pitch, Tone, are_distinct, has_pitch }
-import ./subscription { Subscription }
-import ./voices { Voices, has_no_gap, is_filled_in_order }
 
 // In an arpeggio all the voices but one hold the best-ranked tones, and the other tones take turns
 // on the voice that's left.
 data Turn { pitch: Pitch, ends: MonotonicTime }
 
-pub type SoundBox {
-  subscription: Subscription,
-  voices: Voices,
+pub type BBox {
+  subscription: BSubscription,
+  voices: BVoices,
   tones: List<Tone> = [],  // all that the box could play, best first
   last_strike: Int = 0,    // the jam's latest strike when the box last followed it
   turn: Turn? = none,      // none unless an arpeggio is running
@@ -35,21 +35,21 @@ pub type SoundBox {
     if slot is some(pitch) { has_pitch(@tones, pitch) }
   }
 
-pub fn SoundBox.new(subscription: Subscription) -> SoundBox {
+pub fn BBox.new(subscription: BSubscription) -> BBox {
   claim result.subscription == subscription and result.last_strike == 0
   claim every slot in result.voices.pitches { slot is none }
 
-  SoundBox { subscription, voices: Voices(subscription.voices) }
+  BBox { subscription, voices: BVoices(subscription.voices) }
 }
 
 // Returns the commands that bring the box up to date with the jam, however much has happened.
-pub fn SoundBox.follow(edit self, jam: Jam, now: MonotonicTime) -> List<Command> {
+pub fn BBox.follow(edit self, jam: Jam, now: MonotonicTime) -> List<Command> {
   claim never panics
   claim obeyed(old @voices.pitches, result) == @voices.pitches
   claim has_no_gap(result, @voices.pitches)
   claim @subscription == old @subscription and @last_strike == jam.last_strike
-  claim @melody == chord.melody(jam.notes, @subscription)
-  claim @bass == chord.bass(jam.notes, @subscription)
+  claim @melody == b_chord.melody(jam.notes, @subscription)
+  claim @bass == b_chord.bass(jam.notes, @subscription)
 
   // Nothing is stuck: all that the box sounds, or may sound in an arpeggio, is held by somebody.
   claim every slot in @voices.pitches {
@@ -76,7 +76,7 @@ pub fn SoundBox.follow(edit self, jam: Jam, now: MonotonicTime) -> List<Command>
 
   // Then the free voices go to the best of the notes that wait.
   claim @tones.map(tone => tone.pitch)
-    == chord.rank(jam.notes, @subscription, old @last_strike).map(tone => tone.pitch)
+    == b_chord.rank(jam.notes, @subscription, old @last_strike).map(tone => tone.pitch)
   claim if not has_new_note(jam.notes, @subscription, old @last_strike) {
     is_filled_in_order(old @voices.pitches, @voices.pitches, @tones)
   }
@@ -84,13 +84,13 @@ pub fn SoundBox.follow(edit self, jam: Jam, now: MonotonicTime) -> List<Command>
   // After a new note the melody sounds, and then the bass, on the voices that no arpeggio needs.
   claim if has_new_note(jam.notes, @subscription, old @last_strike) {
     steady = Int(@subscription.voices) - if @subscription.arpeggio_step is none { 0 } else { 1 }
-    (steady < 1 or @voices.pitches.has(chord.melody(jam.notes, @subscription)))
-      and (steady < 2 or @voices.pitches.has(chord.bass(jam.notes, @subscription)))
+    (steady < 1 or @voices.pitches.has(b_chord.melody(jam.notes, @subscription)))
+      and (steady < 2 or @voices.pitches.has(b_chord.bass(jam.notes, @subscription)))
   }
 
-  tones = chord.rank(jam.notes, @subscription, @last_strike)
-  @melody = proof_only(chord.melody(jam.notes, @subscription))
-  @bass = proof_only(chord.bass(jam.notes, @subscription))
+  tones = b_chord.rank(jam.notes, @subscription, @last_strike)
+  @melody = proof_only(b_chord.melody(jam.notes, @subscription))
+  @bass = proof_only(b_chord.bass(jam.notes, @subscription))
   @last_strike = jam.last_strike
   @tones = tones.map(tone => Tone { ..tone, is_new: false })
 
@@ -111,7 +111,7 @@ pub fn SoundBox.follow(edit self, jam: Jam, now: MonotonicTime) -> List<Command>
 
 // Returns the pitch that has the arpeggio's voice until its next step. That's the turn's own,
 // unless it has ended or earned a steady voice, and another is filling in.
-fn turn_holder(tones: [Tone], sounding: Voices, running: Turn?) -> Pitch? {
+fn turn_holder(tones: [Tone], sounding: BVoices, running: Turn?) -> Pitch? {
   turn = try running
   if tones.size <= sounding.count() { return none }
   tones[sounding.count() - 1..]
@@ -120,10 +120,10 @@ fn turn_holder(tones: [Tone], sounding: Voices, running: Turn?) -> Pitch? {
 }
 
 // When to call `step_arpeggio` next, or none if no arpeggio is running.
-pub fn SoundBox.next_step(self) -> MonotonicTime? { @turn?.ends }
+pub fn BBox.next_step(self) -> MonotonicTime? { @turn?.ends }
 
 // If a turn is over, gives the next one to the next pitch up, or after the highest to the lowest.
-pub fn SoundBox.step_arpeggio(edit self, now: MonotonicTime) -> List<Command> {
+pub fn BBox.step_arpeggio(edit self, now: MonotonicTime) -> List<Command> {
   claim never panics
   claim obeyed(old @voices.pitches, result) == @voices.pitches
   claim has_no_gap(result, @voices.pitches)
@@ -196,7 +196,7 @@ fn choose(tones: [Tone], count: Size, turn: Pitch?) -> List<Tone> {
 }
 
 // Returns the commands that release everything, for when the box is about to be disconnected.
-pub fn SoundBox.silence(edit self) -> List<Command> {
+pub fn BBox.silence(edit self) -> List<Command> {
   claim never panics
   claim obeyed(old @voices.pitches, result) == @voices.pitches
   claim every slot in @voices.pitches { slot is none }

@@ -1,13 +1,13 @@
 import ./jam { Gesture }
-import ./lineup { Job, Role }
 import ./music { Velocity }
 import ./pitch_range { PitchRange }
+import ./v_subscription { VJob, VRole }
 
 const ann = 1
 const bob = 2
 
-fn role(job: Job, low: Pitch = 0, high: Pitch = 127, parts: u16 = 1) -> Role {
-  Role { job, parts, range: PitchRange { low, high } }
+fn role(job: VJob, low: Pitch = 0, high: Pitch = 127, parts: u16 = 1) -> VRole {
+  VRole { job, parts, range: PitchRange { low, high } }
 }
 
 fn on(voice: u8, pitch: Pitch) -> Command { :start(voice, pitch, 100) }
@@ -15,15 +15,15 @@ fn on(voice: u8, pitch: Pitch) -> Command { :start(voice, pitch, 100) }
 fn off(voice: u8, pitch: Pitch) -> Command { :release(voice, pitch) }
 
 // One box that follows a jam.
-type Stage { jam: Jam, band: Band, now: MonotonicTime }
+type Stage { jam: Jam, box: VBox, now: MonotonicTime }
 
-fn Stage.new(roles: [Role], arpeggio_step: Duration? = none) -> Stage {
-  Stage { jam: Jam(), band: Band(Lineup { roles, arpeggio_step }), now: Clock.monotonic() }
+fn Stage.new(roles: [VRole], arpeggio_step: Duration? = none) -> Stage {
+  Stage { jam: Jam(), box: VBox(VSubscription { roles, arpeggio_step }), now: Clock.monotonic() }
 }
 
 fn Stage.play(edit self, player: Int, gesture: Gesture) -> ignorable List<Command> {
   @jam.play(player, gesture)
-  @band.follow(@jam, @now)
+  @box.follow(@jam, @now)
 }
 
 fn Stage.press(
@@ -42,7 +42,7 @@ fn Stage.lift(edit self, player: Int, pitch: Pitch, part: Part = 0) -> ignorable
 
 fn Stage.wait(edit self, time: Duration) -> ignorable List<Command> {
   @now += time
-  @band.step_arpeggio(@now)
+  @box.step_arpeggio(@now)
 }
 
 test "melody voices choose before bass voices, each by number" {
@@ -51,7 +51,7 @@ test "melody voices choose before bass voices, each by number" {
   expect stage.press(ann, 48) == [on(3, 48)]
   expect stage.press(ann, 72) == [off(1, 60), off(3, 48), on(0, 48), on(1, 72), on(3, 60)]
   expect stage.press(ann, 55) == [on(2, 55)]
-  expect stage.band.silence() == [off(0, 48), off(1, 72), off(2, 55), off(3, 60)]
+  expect stage.box.silence() == [off(0, 48), off(1, 72), off(2, 55), off(3, 60)]
 }
 
 test "a lead is heard under somebody's chord on another part" {
@@ -118,7 +118,7 @@ test "a falling tune moves to the melody voice, and a shared pitch outlasts one 
   expect stage.lift(ann, 76) == [off(0, 76), off(1, 74), on(0, 74)]
   expect stage.press(bob, 74) == [:restrike(0, 74, 100)]
   stage.jam.leave(ann)
-  expect stage.band.follow(stage.jam, stage.now).is_empty()
+  expect stage.box.follow(stage.jam, stage.now).is_empty()
   expect stage.lift(bob, 74) == [off(0, 74)]
 }
 
@@ -167,7 +167,7 @@ test "an arpeggio stays on its voice" {
   expect stage.press(ann, 36) == [on(2, 36)]
   expect stage.press(ann, 84) == [on(0, 84)]
   expect stage.press(ann, 60) == [on(1, 60)]
-  expect stage.band.next_step() is none
+  expect stage.box.next_step() is none
 
   expect stage.press(ann, 64) == [off(1, 60), on(1, 64)]
   expect stage.press(ann, 67).is_empty()
@@ -180,14 +180,14 @@ test "an arpeggio stays on its voice" {
   expect stage.wait(50ms) == [off(1, 64), on(1, 67)]
   expect stage.lift(ann, 64).is_empty()
   expect stage.lift(ann, 67) == [off(1, 67), on(1, 60)]
-  expect stage.band.next_step() is none
+  expect stage.box.next_step() is none
 }
 
 test "a lone pitch on the arpeggio voice can be struck again" {
   var stage = Stage([role(:arpeggio)], 20ms)
   stage.press(ann, 60)
   expect stage.press(bob, 60, velocity: 5) == [:restrike(0, 60, 5)]
-  expect stage.band.next_step() is none
+  expect stage.box.next_step() is none
 }
 
 test "an arpeggio keeps its beat through strikes, releases and late steps" {
@@ -196,19 +196,19 @@ test "an arpeggio keeps its beat through strikes, releases and late steps" {
   stage.wait(5ms)
   expect stage.press(bob, 67).is_empty()
   expect stage.lift(ann, 64) == [off(0, 64), on(0, 67)]
-  expect stage.band.next_step() == stage.now + 15ms
+  expect stage.box.next_step() == stage.now + 15ms
 
   expect stage.wait(20ms) == [off(0, 67), on(0, 72)]
-  expect stage.band.next_step() == stage.now + 15ms
+  expect stage.box.next_step() == stage.now + 15ms
   expect stage.wait(1s) == [off(0, 72), on(0, 60)]
-  expect stage.band.next_step() == stage.now + 20ms
+  expect stage.box.next_step() == stage.now + 20ms
 }
 
 test "a box that joins in mid-chord starts its arpeggio on the lowest pitch" {
   var stage = Stage([role(:arpeggio)], 20ms)
   for pitch in [Pitch(64), 60, 67] { stage.jam.play(ann, :start(0, pitch, 100)) }
-  expect stage.band.follow(stage.jam, stage.now) == [on(0, 60)]
-  expect stage.band.silence() == [off(0, 60)]
+  expect stage.box.follow(stage.jam, stage.now) == [on(0, 60)]
+  expect stage.box.silence() == [off(0, 60)]
   expect stage.wait(20ms).is_empty()
 }
 

@@ -1,10 +1,10 @@
-fn role(job: Job, low: Pitch, high: Pitch, parts: u16 = 1) -> Role {
-  Role { job, parts, range: PitchRange { low, high } }
+fn role(job: VJob, low: Pitch, high: Pitch, parts: u16 = 1) -> VRole {
+  VRole { job, parts, range: PitchRange { low, high } }
 }
 
 // Where each of the voices plays a note.
-fn places(roles: [Role], pitch: Pitch, part: Part = 0) -> List<Pitch?> {
-  Lineup { roles }.voices().map(voice => voice.place(part, pitch))
+fn places(roles: [VRole], pitch: Pitch, part: Part = 0) -> List<Pitch?> {
+  VSubscription { roles }.voices().map(voice => voice.place(part, pitch))
 }
 
 test "a voice plays only its own parts, in its own range" {

@@ -1,10 +1,10 @@
-// Follows the jam for a box that has given each of its voices a job.
+// Chooses which of the jam's notes a `V` box plays.
 import ./arpeggio { next_beat, next_up }
-import ./casting { is_carrying, is_first_melody_voice, is_heard_steadily, is_melody }
 import ./command { Command, obeyed }
 import ./jam { Jam, Note, is_oldest_first }
-import ./lineup { Lineup, Voice }
 import ./music { Part, Pitch, Tone, are_distinct, has_pitch }
+import ./v_casting { is_carrying, is_first_melody_voice, is_heard_steadily, is_melody }
+import ./v_subscription { VSubscription, VVoice }
 
 type Arpeggio {
   voice: Size,
@@ -19,50 +19,50 @@ spec fn Arpeggio.allows(self, sounding: Pitch?) -> Bool {
   if sounding is some(pitch) { has_pitch(@tones, pitch) } else { @tones.is_empty() }
 }
 
-pub type Band {
-  voices: List<Voice>,
+pub type VBox {
+  voices: List<VVoice>,
   pitches: List<Pitch?>,  // what each voice is sounding, or none if it's silent
   last_strike: Int = 0,   // the jam's latest strike when the box last followed it
   arpeggio: Arpeggio?,    // none if no voice has that job
 }
   // A box never has more sounding notes than it has voices.
-  claim @pitches.size == @voices.size and @voices.size <= lineup.max_voices
+  claim @pitches.size == @voices.size and @voices.size <= v_subscription.max_voices
   claim every at, voice in @voices { (voice.job == :arpeggio) == (@arpeggio?.voice == at) }
   claim if @arpeggio is some(arpeggio) {
     arpeggio.voice < @pitches.size and arpeggio.allows(@pitches[arpeggio.voice])
   }
 
-spec fn Band.is_heard(self, note: Note) -> Bool {
+spec fn VBox.is_heard(self, note: Note) -> Bool {
   any at in 0..@voices.size {
     at < @pitches.size and @voices[at].carries(note, @pitches[at])
   }
 }
 
-spec fn is_any_new(voices: [Voice], notes: [Note], last_strike: Int) -> Bool {
+spec fn is_any_new(voices: [VVoice], notes: [Note], last_strike: Int) -> Bool {
   any note in notes {
     note.strike > last_strike and any voice in voices { voice.can_play(note) }
   }
 }
 
-pub fn Band.new(wanted: Lineup) -> Band {
+pub fn VBox.new(wanted: VSubscription) -> VBox {
   claim result.voices.size == wanted.roles.size and result.last_strike == 0
   claim every at, role in wanted.roles { wanted.describes(role, result.voices[at]) }
   claim every slot in result.pitches { slot is none }
 
-  Band {
+  VBox {
     voices: wanted.voices(),
     pitches: List.filled(wanted.roles.size, none),
     arpeggio: arpeggio_of(wanted),
   }
 }
 
-fn arpeggio_of(wanted: Lineup) -> Arpeggio? {
+fn arpeggio_of(wanted: VSubscription) -> Arpeggio? {
   voice = try wanted.roles.find_where(role => role.job == :arpeggio)
   Arpeggio { voice, step: try wanted.arpeggio_step }
 }
 
 // Returns the commands that bring the box up to date with the jam, however much has happened.
-pub fn Band.follow(edit self, jam: Jam, now: MonotonicTime) -> List<Command> {
+pub fn VBox.follow(edit self, jam: Jam, now: MonotonicTime) -> List<Command> {
   claim never panics
   claim obeyed(old @pitches, result) == @pitches
   claim identical(@voices, old @voices) and @last_strike == jam.last_strike
@@ -110,7 +110,7 @@ pub fn Band.follow(edit self, jam: Jam, now: MonotonicTime) -> List<Command> {
   })
 
   var next = copy @pitches
-  casting.cast(@voices, edit next, notes, has_new_note)
+  v_casting.cast(@voices, edit next, notes, has_new_note)
   spec steady = next
   prove every at, voice in @voices {
     if is_struck and is_first_melody_voice(@voices, at) { is_melody(voice, next[at], jam.notes) }
@@ -121,7 +121,7 @@ pub fn Band.follow(edit self, jam: Jam, now: MonotonicTime) -> List<Command> {
   if edit @arpeggio is some(arpeggio) {
     at = arpeggio.voice
     next[at] =
-      arpeggio.follow(casting.left_over(@voices, next, notes, at), next[at], has_new_note, now)
+      arpeggio.follow(v_casting.left_over(@voices, next, notes, at), next[at], has_new_note, now)
   }
 
   prove every note: Note {
@@ -185,7 +185,7 @@ spec fn stands_for(newer: Note, note: Note) -> Bool {
     and (newer.is_key_down or not note.is_key_down)
 }
 
-proof fn same_melody(voice: Voice, sounding: Pitch?, kept: [Note], notes: [Note]) {
+proof fn same_melody(voice: VVoice, sounding: Pitch?, kept: [Note], notes: [Note]) {
   require every note in kept { notes.has(note) }
   require every note in notes {
     any other in kept { stands_for(other, note) }
@@ -219,10 +219,10 @@ fn Arpeggio.follow(
 }
 
 // When to call `step_arpeggio` next, or none if no arpeggio is running.
-pub fn Band.next_step(self) -> MonotonicTime? { @arpeggio?.turn_ends }
+pub fn VBox.next_step(self) -> MonotonicTime? { @arpeggio?.turn_ends }
 
 // If a turn is over, gives the next one to the next pitch up, or after the highest to the lowest.
-pub fn Band.step_arpeggio(edit self, now: MonotonicTime) -> List<Command> {
+pub fn VBox.step_arpeggio(edit self, now: MonotonicTime) -> List<Command> {
   claim never panics
   claim obeyed(old @pitches, result) == @pitches
   claim identical(@voices, old @voices) and @last_strike == old @last_strike
@@ -260,7 +260,7 @@ pub fn Band.step_arpeggio(edit self, now: MonotonicTime) -> List<Command> {
 }
 
 // A voice's velocity and attack are those of the newest note that's heard on it.
-fn tone_on(voice: Voice, sounding: Pitch?, notes: [Note], last_strike: Int) -> Tone? {
+fn tone_on(voice: VVoice, sounding: Pitch?, notes: [Note], last_strike: Int) -> Tone? {
   pitch = try sounding
   newest = notes.last_where(note => voice.carries(note, pitch))
     else panic("a voice only sounds a note that's held")
@@ -268,7 +268,7 @@ fn tone_on(voice: Voice, sounding: Pitch?, notes: [Note], last_strike: Int) -> T
 }
 
 // Returns the commands that release everything, for when the box is about to be disconnected.
-pub fn Band.silence(edit self) -> List<Command> {
+pub fn VBox.silence(edit self) -> List<Command> {
   claim never panics
   claim obeyed(old @pitches, result) == @pitches
   claim every slot in @pitches { slot is none }
@@ -283,7 +283,7 @@ pub fn Band.silence(edit self) -> List<Command> {
 
 // Gives each voice its tone, and returns the difference: the releases, and then the attacks.
 fn sound(edit pitches: List<Pitch?>, tones: [Tone?]) -> List<Command> {
-  proved require tones.size == pitches.size <= lineup.max_voices
+  proved require tones.size == pitches.size <= v_subscription.max_voices
   claim obeyed(old pitches, result) == pitches
   claim pitches.size == tones.size and every voice, tone in tones { pitches[voice] == tone?.pitch }
 

@@ -1,14 +1,14 @@
-// Plays random jams to a box, and compares what it sounds with a slow model of the rules. The model
-// calls none of the hub's code.
+// Plays random jams to a `B` box, and compares what it sounds with a slow model of the rules. The
+// model calls none of the hub's code.
 import random
+import ./b_box { BBox }
+import ./b_subscription { BSubscription }
+import ./b_voices { BVoiceCount }
 import ./command { Command }
 import ./jam { Jam }
 import ./music { Pitch }
 import ./pitch_range { PitchRange }
 import ./random_jam { Hands, Held, Pace, take_step }
-import ./sound_box { SoundBox }
-import ./subscription { Subscription }
-import ./voices { VoiceCount }
 
 const ranges: List<(Int, Int)> = [(0, 127), (48, 72), (60, 71), (60, 67)]
 
@@ -80,7 +80,7 @@ fn Synth.hear(edit self, commands: [Command], model: Model) {
   expect attacks.sorted() == struck.map(pitch => (pitch, model.newest_at(pitch).velocity))
 }
 
-test "a box follows the rules through a random jam" (
+test "a `B` box follows the rules through a random jam" (
   seed: u64,
   wants_arpeggios: Bool,
   pace: Pace,
@@ -89,10 +89,10 @@ test "a box follows the rules through a random jam" (
   var rng = random.new(seed)
   (low, high) = ranges[rng.below(ranges.size)]
   count = 1 + rng.below(4)
-  var box = SoundBox(Subscription {
+  var box = BBox(BSubscription {
     parts: 3,
     range: PitchRange { low: Pitch(low), high: Pitch(high) },
-    voices: VoiceCount(count),
+    voices: BVoiceCount(count),
     arpeggio_step: if wants_arpeggios { 10ms } else { none },
   })
 

@@ -1,22 +1,22 @@
-// Decides which pitch each voice of a lineup sounds. The melody and bass voices are its leads.
+// Decides which pitch each voice of a `V` box sounds. The melody and bass voices are its leads.
 import ./jam { Note, is_oldest_first }
 import ./leads { bass_score, melody_score }
-import ./lineup { Job, Voice }
 import ./music { Pitch, Tone, Velocity, are_distinct, has_pitch }
+import ./v_subscription { VJob, VVoice }
 
 // Whether one of the notes is heard on the voice while it sounds this pitch.
-pub spec fn is_carrying(voice: Voice, sounding: Pitch?, notes: [Note]) -> Bool {
+pub spec fn is_carrying(voice: VVoice, sounding: Pitch?, notes: [Note]) -> Bool {
   any note in notes { voice.carries(note, sounding) }
 }
 
 // Whether the note is heard on a lead or a harmony voice, where no arpeggio's step can end it.
-pub spec fn is_heard_steadily(voices: [Voice], pitches: [Pitch?], note: Note) -> Bool {
+pub spec fn is_heard_steadily(voices: [VVoice], pitches: [Pitch?], note: Note) -> Bool {
   any at in 0..voices.size {
     at < pitches.size and voices[at].job != :arpeggio and voices[at].carries(note, pitches[at])
   }
 }
 
-spec fn is_on_lead(voices: [Voice], pitches: [Pitch?], note: Note) -> Bool {
+spec fn is_on_lead(voices: [VVoice], pitches: [Pitch?], note: Note) -> Bool {
   any at in 0..voices.size {
     at < pitches.size and voices[at].job.is_lead and voices[at].carries(note, pitches[at])
   }
@@ -24,7 +24,7 @@ spec fn is_on_lead(voices: [Voice], pitches: [Pitch?], note: Note) -> Bool {
 
 // Whether the voice sounds the highest key that's down, or if none is, the highest note that a
 // pedal holds, of the notes that it can play.
-pub spec fn is_melody(voice: Voice, sounding: Pitch?, notes: [Note]) -> Bool {
+pub spec fn is_melody(voice: VVoice, sounding: Pitch?, notes: [Note]) -> Bool {
   if sounding is none {
     return every note in notes { not voice.can_play(note) }
   }
@@ -38,14 +38,14 @@ pub spec fn is_melody(voice: Voice, sounding: Pitch?, notes: [Note]) -> Bool {
   }
 }
 
-pub spec fn is_first_melody_voice(voices: [Voice], at: Int) -> Bool {
+pub spec fn is_first_melody_voice(voices: [VVoice], at: Int) -> Bool {
   0 <= at < voices.size
     and voices[at].job == :melody
     and every earlier in 0..at { voices[earlier].job != :melody }
 }
 
 // Changes what the leads and the harmony voices sound, to suit the notes that are now held.
-pub fn cast(voices: [Voice], edit pitches: [Pitch?], notes: [Note], has_new_note: Bool) {
+pub fn cast(voices: [VVoice], edit pitches: [Pitch?], notes: [Note], has_new_note: Bool) {
   proved require pitches.size == voices.size
   proved require is_oldest_first(notes) and every note in notes { note.strike >= 1 }
   claim every at, voice in voices {
@@ -76,7 +76,7 @@ pub fn cast(voices: [Voice], edit pitches: [Pitch?], notes: [Note], has_new_note
 
 // Silences the leads that have to choose again, and returns the notes that aren't on the others.
 fn keep_leads(
-  voices: [Voice],
+  voices: [VVoice],
   edit pitches: [Pitch?],
   notes: [Note],
   has_new_note: Bool,
@@ -122,7 +122,7 @@ fn keep_leads(
 }
 
 // Has each silent voice with this job take its pick of the notes that no lead has.
-fn choose_leads(voices: [Voice], edit pitches: [Pitch?], edit unheard: List<Note>, job: Job) {
+fn choose_leads(voices: [VVoice], edit pitches: [Pitch?], edit unheard: List<Note>, job: VJob) {
   proved require pitches.size == voices.size and job.is_lead and is_oldest_first(unheard)
   claim is_oldest_first(unheard) and every note in unheard { (old unheard).has(note) }
   claim every note in old unheard { unheard.has(note) or is_on_lead(voices, pitches, note) }
@@ -170,7 +170,7 @@ fn choose_leads(voices: [Voice], edit pitches: [Pitch?], edit unheard: List<Note
 }
 
 // Returns a lead's pitch for the melody or the bass of the notes that it can play.
-fn pick(voice: Voice, notes: [Note]) -> Pitch? {
+fn pick(voice: VVoice, notes: [Note]) -> Pitch? {
   claim (result is none) == notes.all(note => not voice.can_play(note))
   claim result is none or is_carrying(voice, result, notes)
   claim if voice.job == :melody { is_melody(voice, result, notes) }
@@ -198,12 +198,12 @@ fn pick(voice: Voice, notes: [Note]) -> Pitch? {
   best
 }
 
-fn score_for(job: Job, note: Note) -> Int {
+fn score_for(job: VJob, note: Note) -> Int {
   if job == :melody { melody_score(note) } else { bass_score(note) }
 }
 
 // Shares out the notes that no lead has among the harmony voices, newest first.
-fn choose_harmony(voices: [Voice], edit pitches: [Pitch?], notes: [Note], has_new_note: Bool) {
+fn choose_harmony(voices: [VVoice], edit pitches: [Pitch?], notes: [Note], has_new_note: Bool) {
   proved require pitches.size == voices.size
   proved require is_oldest_first(notes) and every note in notes { note.strike >= 1 }
   claim every at, voice in voices {
@@ -263,7 +263,7 @@ fn choose_harmony(voices: [Voice], edit pitches: [Pitch?], notes: [Note], has_ne
 }
 
 // Whether `newest` is 0 just for a silent voice, and is as late as any of these notes that it has.
-spec fn is_dated(voice: Voice, sounding: Pitch?, newest: Int, notes: [Note]) -> Bool {
+spec fn is_dated(voice: VVoice, sounding: Pitch?, newest: Int, notes: [Note]) -> Bool {
   newest >= 0 and (newest == 0) == (sounding is none) and every note in notes {
     if voice.carries(note, sounding) { note.strike <= newest }
   }
@@ -271,7 +271,7 @@ spec fn is_dated(voice: Voice, sounding: Pitch?, newest: Int, notes: [Note]) -> 
 
 // Of the harmony voices that can play a note, returns the first of those whose newest note is
 // oldest. Returns none if there aren't any, or if the note is heard on one already.
-fn harmony_voice_for(note: Note, voices: [Voice], pitches: [Pitch?], newest: [Int]) -> Size? {
+fn harmony_voice_for(note: Note, voices: [VVoice], pitches: [Pitch?], newest: [Int]) -> Size? {
   proved require pitches.size == voices.size and newest.size == voices.size
   claim if result is some(found) {
     found < voices.size
@@ -310,7 +310,7 @@ fn harmony_voice_for(note: Note, voices: [Voice], pitches: [Pitch?], newest: [In
 
 // Returns a tone for each pitch at which the arpeggio voice `at` can play a note that no other has.
 // It's as loud as the newest note that would be heard on it, even one that another voice has too.
-pub fn left_over(voices: [Voice], pitches: [Pitch?], notes: [Note], at: Size) -> List<Tone> {
+pub fn left_over(voices: [VVoice], pitches: [Pitch?], notes: [Note], at: Size) -> List<Tone> {
   proved require pitches.size == voices.size and at < voices.size
   claim are_distinct(result)
   claim every pitch: Pitch {
@@ -335,7 +335,7 @@ pub fn left_over(voices: [Voice], pitches: [Pitch?], notes: [Note], at: Size) ->
   tones
 }
 
-fn is_taken(voices: [Voice], pitches: [Pitch?], note: Note) -> Bool {
+fn is_taken(voices: [VVoice], pitches: [Pitch?], note: Note) -> Bool {
   proved require pitches.size == voices.size
   claim result == is_heard_steadily(voices, pitches, note)
 
