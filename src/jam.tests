@@ -1,7 +1,5 @@
 import ./music { Shift }
-
-const ann = 1
-const bob = 2
+import ./stage { ann, bob }
 
 fn Jam.held(self) -> List<(Int, Pitch)> { @notes.map(note => (note.player, note.pitch)) }
 

@@ -1,4 +1,4 @@
-fn role(job: VJob, low: Pitch, high: Pitch, parts: u16 = 1) -> VRole {
+pub fn role(job: VJob, low: Pitch = 0, high: Pitch = 127, parts: u16 = 1) -> VRole {
   VRole { job, parts, range: PitchRange { low, high } }
 }
 
