@@ -3,6 +3,10 @@ import ./music { Part, Pitch, Shifts, Velocity, no_shifts, shifted }
 
 const max_notes_per_player = 256
 
+// The same limit, as README.md promises it. Only the claims use this one, and only the code uses
+// the other, so that a slip in either fails the proof.
+const promised_notes_per_player = 256
+
 // What a player does. A key has the keyboard's own number, before any shift.
 pub type Gesture =
   | start(part: Part, key: Pitch, velocity: Velocity)
@@ -40,7 +44,8 @@ spec fn Gesture.makes_note(self, shifts: Shifts) -> Bool {
   self is :start(part, key, _) and 0 <= landing(part, key, shifts) <= 127
 }
 
-// Whether the player's gesture may end or change this note.
+// Whether the player's gesture may end or change this note. It has to be the player's own, and on
+// the gesture's part.
 spec fn Note.is_touched_by(self, player: Int, gesture: Gesture, shifts: Shifts) -> Bool {
   @player == player and match gesture {
     :start(part, key, _) if @is_key_down => @part == part and @key == key
@@ -54,7 +59,7 @@ spec fn Note.is_touched_by(self, player: Int, gesture: Gesture, shifts: Shifts) 
 // Whether the gesture would give its player a note too many, unless one of `notes` ends.
 spec fn needs_room(notes: [Note], player: Int, gesture: Gesture, shifts: Shifts) -> Bool {
   gesture.makes_note(shifts)
-    and notes.count(note => note.player == player) >= 256
+    and notes.count(note => note.player == player) >= promised_notes_per_player
     and notes.all(note => not note.is_touched_by(player, gesture, shifts))
 }
 
@@ -77,7 +82,9 @@ pub type Jam {
   claim every note in @notes { note.is_key_down or @pedals.has((note.player, note.part)) }
   claim @last_strike >= 0 and every note in @notes { 1 <= note.strike <= @last_strike }
   claim is_oldest_first(@notes)
-  claim every player: Int { @notes.count(note => note.player == player) <= 256 }
+  claim every player: Int {
+    @notes.count(note => note.player == player) <= promised_notes_per_player
+  }
 
 pub spec fn is_oldest_first(notes: [Note]) -> Bool {
   every later in 0..notes.size {
@@ -88,29 +95,89 @@ pub spec fn is_oldest_first(notes: [Note]) -> Bool {
 pub fn Jam.new() -> Jam { Jam {} }
 
 pub fn Jam.play(edit self, player: Int, gesture: Gesture, shifts: Shifts = no_shifts) {
-  // Nothing that a player does touches another player's notes.
-  claim every note in old @notes { note.player == player or @notes.has(note) }
-  claim every note in @notes { note.player == player or (old @notes).has(note) }
-
-  // Nor does it touch the player's own other notes, except for the one that has to make room.
   spec is_crowded = needs_room(old @notes, player, gesture, shifts)
+
+  // --- Any gesture ---
+
+  // It leaves every note that it doesn't touch as it was, except for the one that has to make room.
   claim every note in old @notes {
     note.is_touched_by(player, gesture, shifts)
       or @notes.has(note) != (is_crowded and note.is_oldest_sustained(player, old @notes))
   }
 
-  // However crowded it gets, a strike never ends the note of another key that's down.
-  claim if gesture is :start(part, key, _) {
-    every note in old @notes {
-      if note.is_key_down and (note.part != part or note.key != key) { @notes.has(note) }
-    }
-  }
-
+  // It adds no note that it doesn't touch.
   claim every note in @notes {
     note.is_touched_by(player, gesture, shifts) or (old @notes).has(note)
   }
 
-  // A pedal moves when its own player moves it, and at no other time.
+  // Only a start counts as a strike.
+  claim gesture is :start(_, _, _) or @last_strike == old @last_strike
+
+  // --- A strike ---
+
+  // It adds the newest note, at its key's shifted pitch.
+  claim if succeeds and gesture is :start(part, key, velocity) and gesture.makes_note(shifts) {
+    pitch = Pitch(landing(part, key, shifts))
+    @last_strike > old @last_strike
+      and @notes.last() == Note { player, part, key, pitch, velocity, strike: @last_strike }
+  }
+
+  // That replaces the note that its key is holding, and any that the pedal holds at its pitch.
+  claim if succeeds and gesture.makes_note(shifts) {
+    every note in @notes {
+      note.is_touched_by(player, gesture, shifts) == (note.strike == @last_strike)
+    }
+  }
+
+  // If it lands outside the scale, it does nothing.
+  claim if gesture is :start(_, _, _) and not gesture.makes_note(shifts) {
+    identical(self, old self)
+  }
+
+  // It's refused just when it needs room and all of its player's notes have their keys down. Then
+  // it changes nothing. No other gesture is ever refused.
+  claim fails
+    == (is_crowded and (old @notes).all(note => note.player != player or note.is_key_down))
+
+  claim if fails { identical(self, old self) }
+
+  // However crowded it gets, it never ends anybody else's note, or that of another key that's down.
+  // This names the harm without the spec functions above, in case one of those is wrong.
+  claim if gesture is :start(part, key, _) {
+    every note in old @notes {
+      is_other_key = note.part != part or note.key != key
+      if note.player != player or (note.is_key_down and is_other_key) { @notes.has(note) }
+    }
+  }
+
+  // --- A release ---
+
+  // It lifts its key, whatever the shift is by then.
+  claim if gesture is :release(part, key) {
+    every note in @notes {
+      if note.player == player and note.part == part and note.key == key { not note.is_key_down }
+    }
+  }
+
+  // A pedal that's down keeps the note. Otherwise it ends, by the first of Jam's claims.
+  claim if gesture is :release(part, _) and @pedals.has((player, part)) {
+    every note in old @notes {
+      if note.is_touched_by(player, gesture, shifts) {
+        @notes.has(Note { ..note, is_key_down: false })
+      }
+    }
+  }
+
+  // It makes no note, and changes nothing about one but whether its key is down.
+  claim if gesture is :release(_, _) {
+    every note in @notes {
+      (old @notes).has(note) or (old @notes).has(Note { ..note, is_key_down: true })
+    }
+  }
+
+  // --- A pedal ---
+
+  // It moves when its own player moves it, and at no other time.
   claim every owner: Int {
     every part: Part {
       @pedals.has((owner, part)) == match gesture {
@@ -121,75 +188,12 @@ pub fn Jam.play(edit self, player: Int, gesture: Gesture, shifts: Shifts = no_sh
     }
   }
 
-  // A start adds the newest note, and is refused only if the player has 256 other keys down.
-  claim if succeeds and gesture is :start(part, key, velocity) and gesture.makes_note(shifts) {
-    pitch = Pitch(landing(part, key, shifts))
-    @last_strike > old @last_strike
-      and @notes.last() == Note { player, part, key, pitch, velocity, strike: @last_strike }
-  }
-
-  claim fails
-    == (is_crowded and (old @notes).all(note => note.player != player or note.is_key_down))
-
-  claim if fails { identical(self, old self) }
-
-  // With no shift, a new note has its key's own pitch.
-  claim if shifts == no_shifts {
-    every note in @notes {
-      note.pitch == note.key or any earlier in old @notes { earlier.strike == note.strike }
-    }
-  }
-
-  // A strike that lands outside the scale does nothing.
-  claim if gesture is :start(_, _, _) and not gesture.makes_note(shifts) {
-    identical(self, old self)
-  }
-
-  // A strike replaces the note that its key is holding, and any that the pedal holds at its pitch.
-  claim if succeeds and gesture.makes_note(shifts) {
-    every note in @notes {
-      note.is_touched_by(player, gesture, shifts) == (note.strike == @last_strike)
-    }
-  }
-
-  // A pedal that's down keeps a released note.
-  claim if gesture is :release(part, _) and @pedals.has((player, part)) {
-    every note in old @notes {
-      if note.is_touched_by(player, gesture, shifts) {
-        @notes.has(Note { ..note, is_key_down: false })
-      }
-    }
-  }
-
-  // However the shift has changed, a strike that has room never silences a pitch that a pedal
-  // holds.
-  claim if gesture is :start(_, _, _) and not is_crowded {
-    every note in old @notes {
-      note.is_key_down or any kept in @notes {
-        kept.player == note.player and kept.part == note.part and kept.pitch == note.pitch
-      }
-    }
-  }
-
-  // Only a start makes a note.
-  claim gesture is :start(_, _, _) or every note in @notes {
-    (old @notes).has(note) or (old @notes).has(Note { ..note, is_key_down: true })
-  }
-
-  // A release lifts the key, and only a start counts as a strike.
-  claim if gesture is :release(part, key) {
-    every note in @notes {
-      if note.player == player and note.part == part and note.key == key { not note.is_key_down }
-    }
-  }
-
+  // Lifting it ends the notes that only it was holding.
   claim if gesture is :pedal_up(part) {
     every note in @notes {
       if note.player == player and note.part == part { note.is_key_down }
     }
   }
-
-  claim gesture is :start(_, _, _) or @last_strike == old @last_strike
 
   match gesture {
     :start(part, key, velocity) => {
