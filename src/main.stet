@@ -10,6 +10,7 @@ import tasks
 import server/listener
 import ./hangup { TermOrHangup }
 import ./hub { SharedHub }
+import ./listening
 import ./talk
 
 data Options is cli.Cli {
@@ -34,7 +35,7 @@ fn main() {
       has_listened = listener.serve(
         address.host,
         address.port,
-        talk.options,
+        listening.options,
         port => Console.line("listening on {address.line_with_port(port)}"),
         connection => talk.handle_connection(edit connection),
         talk.send_goodbye,

@@ -1,11 +1,15 @@
 // These tests serve connections on a fake network with no delays, where they can tell exactly when
 // a frame arrives. Those in scenes/ only tell that to a tenth of a second.
 import fake_net { FakeNet, FakeSockets, Network, new_fake_network, no_faults }
+import sockets { Sockets }
+import tasks
 import server/fakes { FakeSignal }
 import /test/frames {
   arpeggio, b_hello, bad_frame, heartbeats, keyboard_hello, lift, off, on, press, role, shutdown,
   silent, tap, v_hello, welcome,
 }
+import ./hub { SharedHub }
+import ./listening
 
 const hub_port = 9000
 const shutdown_time = 3500ms
@@ -21,7 +25,7 @@ fn serve() {
     expect listener.serve(
       "127.0.0.1",
       hub_port,
-      options,
+      listening.options,
       _ => {},
       connection => handle_connection(edit connection),
       send_goodbye,
