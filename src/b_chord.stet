@@ -94,7 +94,7 @@ pub fn melody(notes: [Note], subscription: BSubscription) -> Pitch? {
     }
   }
 
-  place_best(notes, subscription, melody_score)
+  leads.place_best(notes, note => subscription.place(note.part, note.pitch), melody_score)
 }
 
 pub fn bass(notes: [Note], subscription: BSubscription) -> Pitch? {
@@ -105,29 +105,7 @@ pub fn bass(notes: [Note], subscription: BSubscription) -> Pitch? {
     }
   }
 
-  place_best(notes, subscription, bass_score)
-}
-
-// Returns the box's pitch for the note with the highest score, of those that it can play.
-fn place_best(notes: [Note], subscription: BSubscription, score: fn(Note) -> Int) -> Pitch? {
-  var best: Pitch? = none, best_score = 0
-  for at, note in notes {
-    invariant best is none or any done in notes[..at] {
-      subscription.place(done.part, done.pitch) == best and score(done) == best_score
-    }
-
-    invariant every done in notes[..at] {
-      if can_play(subscription, done) { best is not none and score(done) <= best_score }
-    }
-
-    if best is not none and score(note) <= best_score { continue }
-    if subscription.place(note.part, note.pitch) is some(pitch) {
-      best = pitch
-      best_score = score(note)
-    }
-  }
-
-  best
+  leads.place_best(notes, note => subscription.place(note.part, note.pitch), bass_score)
 }
 
 fn move_to_front(edit tones: List<Tone>, pitch: Pitch?) {

@@ -175,27 +175,11 @@ fn pick(voice: VVoice, notes: [Note]) -> Pitch? {
   claim result is none or is_carrying(voice, result, notes)
   claim if voice.job == :melody { is_melody(voice, result, notes) }
 
-  var best: Pitch? = none, best_score = 0
-  for at, note in notes {
-    invariant best is none or any done in notes[..at] {
-      voice.carries(done, best) and score_for(voice.job, done) == best_score
-    }
-
-    invariant every done in notes[..at] {
-      if voice.can_play(done) {
-        best is not none and score_for(voice.job, done) <= best_score
-      }
-    }
-
-    score = score_for(voice.job, note)
-    if best is not none and score <= best_score { continue }
-    if voice.place(note.part, note.pitch) is some(pitch) {
-      best = pitch
-      best_score = score
-    }
-  }
-
-  best
+  leads.place_best(
+    notes,
+    note => voice.place(note.part, note.pitch),
+    note => score_for(voice.job, note),
+  )
 }
 
 fn score_for(job: VJob, note: Note) -> Int {
