@@ -54,8 +54,8 @@ pub spec fn spells(body: [u8], request: Request) -> Bool {
       and every voice, role in wanted.roles {
         spells_v_role(body[2 + 5 * voice..7 + 5 * voice], role)
       }
-    :play(:start(part, pitch, velocity)) => body == ['N', part, pitch, velocity]
-    :play(:release(part, pitch)) => body == ['R', part, pitch] or body == ['N', part, pitch, 0]
+    :play(:start(part, key, velocity)) => body == ['N', part, key, velocity]
+    :play(:release(part, key)) => body == ['R', part, key] or body == ['N', part, key, 0]
     :play(:pedal_down(part)) => body == ['P', part, 1]
     :play(:pedal_up(part)) => body == ['P', part, 0]
     :transpose(part, shift) => body == ['T', part, shift]
@@ -80,20 +80,20 @@ pub fn parse_request(body: [u8]) -> Request? {
   match body {
     [] => :heartbeat
     ['K'] => :keyboard
-    ['B', parts_high, parts_low, low, high, voices, step] if low <= high => :b_box(BSubscription {
-      parts: (u16(parts_high) << 8) | parts_low,
-      range: PitchRange { low: try Pitch.of(low), high: try Pitch.of(high) },
+    ['B', parts_high, parts_low, low, high, voices, step] => :b_box(BSubscription {
+      parts: parse_parts(parts_high, parts_low),
+      range: try parse_range(low, high),
       voices: try BVoiceCount.of(voices),
-      arpeggio_step: if step == 0 { none } else { Duration.from_ms(step) },
+      arpeggio_step: parse_step(step),
     })
     ['V', step, ..] if is_v_size(body.size) => :v_box(try parse_v_subscription(step, body[2..]))
 
     // As in MIDI, a start with a velocity of 0 is a release.
-    ['R', part, pitch] | ['N', part, pitch, 0] => {
-      :play(:release(try Part.of(part), try Pitch.of(pitch)))
+    ['R', part, key] | ['N', part, key, 0] => {
+      :play(:release(try Part.of(part), try Pitch.of(key)))
     }
-    ['N', part, pitch, velocity] => {
-      :play(:start(try Part.of(part), try Pitch.of(pitch), try Velocity.of(velocity)))
+    ['N', part, key, velocity] => {
+      :play(:start(try Part.of(part), try Pitch.of(key), try Velocity.of(velocity)))
     }
     ['P', part, 0] => :play(:pedal_up(try Part.of(part)))
     ['P', part, 1] => :play(:pedal_down(try Part.of(part)))
@@ -108,7 +108,7 @@ fn parse_v_subscription(step: u8, fields: [u8]) -> VSubscription? {
     roles.push(try parse_v_role(fields[v_role_size * voice..v_role_size * (voice + 1)]))
   }
 
-  arpeggio_step: Duration? = if step == 0 { none } else { Duration.from_ms(step) }
+  arpeggio_step = parse_step(step)
   if v_subscription.is_valid(roles, arpeggio_step) {
     VSubscription { roles, arpeggio_step }
   } else {
@@ -118,12 +118,23 @@ fn parse_v_subscription(step: u8, fields: [u8]) -> VSubscription? {
 
 fn parse_v_role(fields: [u8]) -> VRole? {
   [job, parts_high, parts_low, low, high] = fields else return none
-  if low > high { return none }
   VRole {
     job: try job_of(job),
-    parts: (u16(parts_high) << 8) | parts_low,
-    range: PitchRange { low: try Pitch.of(low), high: try Pitch.of(high) },
+    parts: parse_parts(parts_high, parts_low),
+    range: try parse_range(low, high),
   }
+}
+
+fn parse_parts(high_byte: u8, low_byte: u8) -> u16 { (u16(high_byte) << 8) | low_byte }
+
+fn parse_range(low: u8, high: u8) -> PitchRange? {
+  if low > high { return none }
+  PitchRange { low: try Pitch.of(low), high: try Pitch.of(high) }
+}
+
+// Returns none if the box wants no arpeggios.
+fn parse_step(ms: u8) -> Duration? {
+  if ms == 0 { none } else { Duration.from_ms(ms) }
 }
 
 table job_of(code: u8) -> VJob? {

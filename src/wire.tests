@@ -9,14 +9,10 @@ test "any bytes are either refused or are a request of the right size" (
   }
 }
 
-test "a keyboard's fields come out as they were sent" (
-  part: Part,
-  pitch: Pitch,
-  velocity: Velocity,
-) {
-  expect parse_request(['N', part, pitch, velocity]) == :play(:start(part, pitch, velocity))
-  expect parse_request(['N', part, pitch, 0]) == :play(:release(part, pitch))
-  expect parse_request(['R', part, pitch]) == :play(:release(part, pitch))
+test "a keyboard's fields come out as they were sent" (part: Part, key: Pitch, velocity: Velocity) {
+  expect parse_request(['N', part, key, velocity]) == :play(:start(part, key, velocity))
+  expect parse_request(['N', part, key, 0]) == :play(:release(part, key))
+  expect parse_request(['R', part, key]) == :play(:release(part, key))
   expect parse_request(['P', part, 1]) == :play(:pedal_down(part))
   expect parse_request(['P', part, 0]) == :play(:pedal_up(part))
 }
