@@ -112,6 +112,8 @@ pub fn VBox.follow(edit self, jam: Jam, now: MonotonicTime) -> List<Command> {
   var next = copy @pitches
   v_casting.cast(@voices, edit next, notes, has_new_note)
   spec steady = next
+
+  // `cast` saw only the notes without doubles, and their melody is the whole jam's too.
   prove every at, voice in @voices {
     if is_struck and is_first_melody_voice(@voices, at) { is_melody(voice, next[at], jam.notes) }
   } by {
@@ -124,10 +126,13 @@ pub fn VBox.follow(edit self, jam: Jam, now: MonotonicTime) -> List<Command> {
       arpeggio.follow(v_casting.left_over(@voices, next, notes, at), next[at], has_new_note, now)
   }
 
+  // Moving the arpeggio voice changed no other, so what `cast` claims about those still holds.
   prove every note: Note {
     is_heard_steadily(@voices, next, note) == is_heard_steadily(@voices, steady, note)
   }
 
+  // The arpeggio has each note that it can play and that's on no other voice. So if its voice is
+  // silent, no note is waiting for it.
   prove if @arpeggio is some(arpeggio) {
     every note in notes {
       if @voices[arpeggio.voice].place(note.part, note.pitch) is some(pitch) {
@@ -139,9 +144,14 @@ pub fn VBox.follow(edit self, jam: Jam, now: MonotonicTime) -> List<Command> {
   tones = List.filled_by(next.size, at => tone_on(@voices[at], next[at], notes, @last_strike))
   @last_strike = jam.last_strike
   commands = sound(edit @pitches, tones)
+
+  // The box now sounds just what was chosen, so all that was shown of `next` is true of it.
   prove @pitches == next
   commands
 }
+
+// The firmest hold that any note has on one part and pitch.
+type Hold = unheld | by_pedal | by_key
 
 // Leaves out each note that a newer one stands for, with the same part and pitch. Every voice goes
 // through these notes, and a full jam has each of them four times over.
@@ -152,24 +162,24 @@ fn without_doubles(notes: [Note]) -> List<Note> {
     any other in result { stands_for(other, note) }
   }
 
-  // 0 if no newer note is held there, 1 if only by a pedal, and 2 if by a key.
-  var holds = [[u8(0); 128]; 16], kept = List<Note>()
+  var newer_holds = [[Hold.unheld; 128]; 16], kept = List<Note>()
   for at, note in reverse notes {
     invariant every other in kept { notes[at..].has(other) }
 
     invariant every part: Part {
       every pitch: Pitch {
-        holds[part][pitch] == 0 or any other in kept {
+        newer_holds[part][pitch] == :unheld or any other in kept {
           other.part == part
             and other.pitch == pitch
-            and (other.is_key_down or holds[part][pitch] == 1)
+            and (other.is_key_down or newer_holds[part][pitch] == :by_pedal)
         }
       }
     }
 
-    hold: u8 = if note.is_key_down { 2 } else { 1 }
-    if hold > holds[note.part][note.pitch] {
-      holds[note.part][note.pitch] = hold
+    // A newer note that only a pedal holds can't stand for a key, which beats it for the melody.
+    newer = newer_holds[note.part][note.pitch]
+    if newer == :unheld or (newer == :by_pedal and note.is_key_down) {
+      newer_holds[note.part][note.pitch] = if note.is_key_down { :by_key } else { :by_pedal }
       kept.push(note)
     }
   }
