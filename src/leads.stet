@@ -22,11 +22,10 @@ pub fn place_best(notes: [Note], place: fn(Note) -> Pitch?, score: fn(Note) -> I
       if place(done) is not none { best is not none and score(done) <= best_score }
     }
 
-    note_score = score(note)
-    if best is not none and note_score <= best_score { continue }
+    if best is not none and score(note) <= best_score { continue }
     if place(note) is some(pitch) {
       best = pitch
-      best_score = note_score
+      best_score = score(note)
     }
   }
 

@@ -150,8 +150,12 @@ pub fn VBox.follow(edit self, jam: Jam, now: MonotonicTime) -> List<Command> {
   commands
 }
 
-// The firmest hold that any note has on one part and pitch.
-type Hold = unheld | by_pedal | by_key
+// How firmly a part's pitch is held. A variant would cost a few more instructions for every note.
+type Hold = u8 where it <= 2
+
+const unheld: Hold = 0
+const held_by_pedal: Hold = 1
+const held_by_key: Hold = 2
 
 // Leaves out each note that a newer one stands for, with the same part and pitch. Every voice goes
 // through these notes, and a full jam has each of them four times over.
@@ -162,24 +166,24 @@ fn without_doubles(notes: [Note]) -> List<Note> {
     any other in result { stands_for(other, note) }
   }
 
-  var newer_holds = [[Hold.unheld; 128]; 16], kept = List<Note>()
+  var newer_holds = [[unheld; 128]; 16], kept = List<Note>()
   for at, note in reverse notes {
     invariant every other in kept { notes[at..].has(other) }
 
     invariant every part: Part {
       every pitch: Pitch {
-        newer_holds[part][pitch] == :unheld or any other in kept {
+        newer_holds[part][pitch] == unheld or any other in kept {
           other.part == part
             and other.pitch == pitch
-            and (other.is_key_down or newer_holds[part][pitch] == :by_pedal)
+            and (other.is_key_down or newer_holds[part][pitch] == held_by_pedal)
         }
       }
     }
 
     // A newer note that only a pedal holds can't stand for a key, which beats it for the melody.
-    newer = newer_holds[note.part][note.pitch]
-    if newer == :unheld or (newer == :by_pedal and note.is_key_down) {
-      newer_holds[note.part][note.pitch] = if note.is_key_down { :by_key } else { :by_pedal }
+    hold: Hold = if note.is_key_down { held_by_key } else { held_by_pedal }
+    if hold > newer_holds[note.part][note.pitch] {
+      newer_holds[note.part][note.pitch] = hold
       kept.push(note)
     }
   }
