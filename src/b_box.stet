@@ -21,7 +21,7 @@ pub type BBox {
   melody: ProofOnly<Pitch?> = proof_only(none),
   bass: ProofOnly<Pitch?> = proof_only(none),
 }
-  // A box never has more sounding notes than it has voices.
+  // Rule "voice limit": a box never has more sounding notes than it has voices.
   claim @voices.pitches.size == @subscription.voices
   // An arpeggio runs just when the box has asked for them, and has more tones than voices.
   claim (@turn is not none)
@@ -51,7 +51,8 @@ pub fn BBox.follow(edit self, jam: Jam, now: MonotonicTime) -> List<Command> {
   claim @melody == b_chord.melody(jam.notes, @subscription)
   claim @bass == b_chord.bass(jam.notes, @subscription)
 
-  // Nothing is stuck: all that the box sounds, or may sound in an arpeggio, is held by somebody.
+  // Rules "no stuck notes" and "only held notes": all that the box sounds, or may sound in an
+  // arpeggio, is held by somebody.
   claim every slot in @voices.pitches {
     if slot is some(pitch) { is_held(jam.notes, @subscription, pitch) }
   }
@@ -65,7 +66,8 @@ pub fn BBox.follow(edit self, jam: Jam, now: MonotonicTime) -> List<Command> {
     }
   }
 
-  // Unless there's a new note for this box, a pitch that anybody still holds stays on its voice.
+  // Rule "shared pitches": unless there's a new note for this box, a pitch that anybody still holds
+  // stays on its voice.
   claim if not has_new_note(jam.notes, @subscription, old @last_strike) {
     every voice, slot in old @voices.pitches {
       if slot is some(pitch) and is_held(jam.notes, @subscription, pitch) {
@@ -81,7 +83,8 @@ pub fn BBox.follow(edit self, jam: Jam, now: MonotonicTime) -> List<Command> {
     is_filled_in_order(old @voices.pitches, @voices.pitches, @tones)
   }
 
-  // After a new note the melody sounds, and then the bass, on the voices that no arpeggio needs.
+  // Rule "melody first": after a new note the melody sounds, and then the bass, on the voices that
+  // no arpeggio needs.
   claim if has_new_note(jam.notes, @subscription, old @last_strike) {
     steady = Int(@subscription.voices) - if @subscription.arpeggio_step is none { 0 } else { 1 }
     (steady < 1 or @voices.pitches.has(b_chord.melody(jam.notes, @subscription)))
@@ -136,7 +139,8 @@ pub fn BBox.step_arpeggio(edit self, now: MonotonicTime) -> List<Command> {
   spec is_due = old @turn is some(running) and now >= running.ends
   claim if not is_due { result.is_empty() and identical(self, old self) }
 
-  // A step leaves the melody sounding, and then the bass, on the voices that it doesn't need.
+  // Rule "melody first": a step leaves the melody sounding, and then the bass, on the voices that
+  // it doesn't need.
   claim if is_due and @subscription.voices >= 2 {
     @melody is some(pitch) and @voices.pitches.has(pitch)
   }

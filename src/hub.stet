@@ -26,7 +26,7 @@ pub type Hub {
 }
   claim @players.size <= max_keyboards
   claim every player in @players { player < @next_player }
-  // No note or pedal outlasts its player.
+  // Rule "no stuck notes": no note or pedal outlasts its player.
   claim every note in @latest.jam.notes { @players.has(note.player) }
   claim every pedal in @latest.jam.pedals { @players.has(pedal.0) }
   // The versions that are kept are the last few, as they were published.

@@ -78,10 +78,11 @@ pub type Jam {
   pub readonly last_strike: Int = 0,  // Strikes are numbered from 1, in the order they're played.
   pub readonly pedals: Set<(Int, Part)> = Set(),  // those that are down, by player and part
 }
-  // No note outlasts both its key and its pedal.
+  // Rule "no stuck notes": no note outlasts both its key and its pedal.
   claim every note in @notes { note.is_key_down or @pedals.has((note.player, note.part)) }
   claim @last_strike >= 0 and every note in @notes { 1 <= note.strike <= @last_strike }
   claim is_oldest_first(@notes)
+  // Rule "note limit": no player holds too many notes.
   claim every player: Int {
     @notes.count(note => note.player == player) <= promised_notes_per_player
   }
@@ -99,13 +100,14 @@ pub fn Jam.play(edit self, player: Int, gesture: Gesture, shifts: Shifts = no_sh
 
   // --- Any gesture ---
 
-  // It leaves every note that it doesn't touch as it was, except for the one that has to make room.
+  // Rules "shared pitches" and "own shifts": it leaves every note that it doesn't touch as it was,
+  // and so everybody else's, except for the one of its own player's that has to make room.
   claim every note in old @notes {
     note.is_touched_by(player, gesture, shifts)
       or @notes.has(note) != (is_crowded and note.is_oldest_sustained(player, old @notes))
   }
 
-  // It adds no note that it doesn't touch.
+  // Rule "own shifts": it adds no note that it doesn't touch.
   claim every note in @notes {
     note.is_touched_by(player, gesture, shifts) or (old @notes).has(note)
   }
@@ -141,8 +143,9 @@ pub fn Jam.play(edit self, player: Int, gesture: Gesture, shifts: Shifts = no_sh
 
   claim if fails { identical(self, old self) }
 
-  // However crowded it gets, it never ends anybody else's note, or that of another key that's down.
-  // This names the harm without the spec functions above, in case one of those is wrong.
+  // Rule "note limit": however crowded it gets, it never ends anybody else's note, or that of
+  // another key that's down. This names the harm without the spec functions above, in case one of
+  // those is wrong.
   claim if gesture is :start(part, key, _) {
     every note in old @notes {
       is_other_key = note.part != part or note.key != key
@@ -152,7 +155,7 @@ pub fn Jam.play(edit self, player: Int, gesture: Gesture, shifts: Shifts = no_sh
 
   // --- A release ---
 
-  // It lifts its key, whatever the shift is by then.
+  // Rule "no stuck notes": it lifts its key, whatever the shift is by then.
   claim if gesture is :release(part, key) {
     every note in @notes {
       if note.player == player and note.part == part and note.key == key { not note.is_key_down }
@@ -241,6 +244,8 @@ fn Jam.lift_pedal(edit self, player: Int, part: Part) {
 }
 
 pub fn Jam.leave(edit self, player: Int) {
+  // Rules "no stuck notes" and "shared pitches": all of the player's notes end, and nobody else's
+  // do.
   claim every note in @notes { note.player != player and (old @notes).has(note) }
   claim every note in old @notes { note.player == player or @notes.has(note) }
   claim @last_strike == old @last_strike

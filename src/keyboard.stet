@@ -27,7 +27,7 @@ fn Seat.play(self, gesture: Gesture, shifts: Shifts) {
 }
 
 pub fn serve_keyboard(edit connection: Connection) {
-  // A part is shifted only by a `T` that this keyboard has sent for that part.
+  // Rule "own shifts": a part is shifted only by a `T` that this keyboard has sent for that part.
   claim before Hub.play(_, _, _, _, used) {
     every part: Part {
       shift = used[part]

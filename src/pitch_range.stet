@@ -13,6 +13,7 @@ pub spec fn PitchRange.is_octave_of(self, pitch: Pitch, other: Pitch) -> Bool {
 // Moves a pitch into the range by as few octaves as it takes. Returns none if no octave of it fits,
 // which can only happen in a range of fewer than 12 pitches.
 pub fn PitchRange.fold(self, pitch: Pitch) -> Pitch? {
+  // Rule "only held notes": a note is moved only by whole octaves, and into the range.
   claim if result is some(placed) { @is_octave_of(pitch, placed) }
   claim if @low <= pitch <= @high { result == pitch }
   claim if @high - @low >= octave - 1 { result is not none }

@@ -10,7 +10,8 @@ import ./v_box { VBox }
 import ./wire { Goodbye }
 
 pub fn handle_connection(edit connection: Connection) {
-  // A connection acts only for the player that it joined as, and that player always leaves.
+  // Rule "no stuck notes": a connection acts only for the player that it joined as, and that player
+  // always leaves.
   claim before Hub.play(_, _, player, _, _) { Hub.join returned some(player) }
   claim if succeeds or fails {
     every id: Int {

@@ -25,7 +25,7 @@ pub type VBox {
   last_strike: Int = 0,   // the jam's latest strike when the box last followed it
   arpeggio: Arpeggio?,    // none if no voice has that job
 }
-  // A box never has more sounding notes than it has voices.
+  // Rule "voice limit": a box never has more sounding notes than it has voices.
   claim @pitches.size == @voices.size and @voices.size <= v_subscription.max_voices
   claim every at, voice in @voices { (voice.job == :arpeggio) == (@arpeggio?.voice == at) }
   claim if @arpeggio is some(arpeggio) {
@@ -67,7 +67,8 @@ pub fn VBox.follow(edit self, jam: Jam, now: MonotonicTime) -> List<Command> {
   claim obeyed(old @pitches, result) == @pitches
   claim identical(@voices, old @voices) and @last_strike == jam.last_strike
 
-  // Nothing is stuck: a voice only sounds a note that somebody holds, and that it can play.
+  // Rules "no stuck notes" and "only held notes": a voice only sounds a note that somebody holds,
+  // and that it can play.
   claim every at, voice in @voices {
     @pitches[at] is none or is_carrying(voice, @pitches[at], jam.notes)
   }
@@ -82,7 +83,8 @@ pub fn VBox.follow(edit self, jam: Jam, now: MonotonicTime) -> List<Command> {
     }
   }
 
-  // No voice is silent while a note that it can play goes unheard, or waits for its turn.
+  // Rule "only held notes": no voice is silent while a note that it can play goes unheard, or waits
+  // for its turn.
   claim every at, voice in @voices {
     every note in jam.notes {
       if @pitches[at] is none and voice.can_play(note) {
@@ -91,7 +93,8 @@ pub fn VBox.follow(edit self, jam: Jam, now: MonotonicTime) -> List<Command> {
     }
   }
 
-  // After a new note, the first melody voice sounds the melody of the notes that it can play.
+  // Rule "melody first": after a new note, the first melody voice sounds the melody of the notes
+  // that it can play.
   spec is_struck = is_any_new(old @voices, jam.notes, old @last_strike)
   claim every at, voice in @voices {
     if is_struck and is_first_melody_voice(@voices, at) {
@@ -99,7 +102,7 @@ pub fn VBox.follow(edit self, jam: Jam, now: MonotonicTime) -> List<Command> {
     }
   }
 
-  // Nothing else silences a note that was heard and is still held.
+  // Rule "shared pitches": nothing else silences a note that was heard and is still held.
   claim is_struck or every note in jam.notes {
     if (old self).is_heard(note) { @is_heard(note) }
   }
