@@ -15,13 +15,11 @@ None.
 
 ## Other rules
 ### Keys and pedals
-- A part is one of 16 numbered channels, as in MIDI, and any player may play on any part.
 - Releasing a key that isn't down, or repeating a pedal's position, does nothing.
 - Two of a player's keys that are down on one pitch are two notes, and each needs its own release.
 - A note that only the pedal holds doesn't end when its key is struck again under another shift. So a player can hold a bass note with the pedal, shift up, and play over it with the same keys.
 
 ### What a box plays
-- A note that no octave brings into a range is left out.
 - A box that joins in mid-chord starts with the notes that are held.
 - When keeping the melody would silence somebody else's note, that note wins. Only a new note, or an arpeggio's next step, silences a note that's still held.
 - Notes that share a voice have the velocity of the newest, and a note that gets a voice back starts afresh.
@@ -34,7 +32,6 @@ None.
 - An arpeggio voice that was silent starts on its lowest pitch. One that was holding a lone pitch moves on as soon as there are several. If its pitch ends or goes to another voice in mid-turn, the next one up has the rest of that turn.
 
 ### Connections
-- One hub is one jam.
 - There's no limit on the pace of gestures or arpeggios.
 - Live boxes may take all 256 places, and leave none for a keyboard.
 - A client has 5 seconds to begin its first frame, which can't be a heartbeat, and 5 seconds to finish any frame that it has begun.
